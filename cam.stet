@@ -1,0 +1,3 @@
+// An electronic cam for a labeling machine, for firmware in C to call.
+
+import ./src/points
