@@ -1,0 +1,67 @@
+// One cubic piece of a curve, in Bézier form. Its position, slope and bend are each a weighted mean
+// of a few control values, so a bound on those values holds at every angle of the piece.
+
+// The arm's position in mm, and how it changes with the shaft's angle: its slope in mm/degree, and
+// its bend in mm/degree².
+pub data Pose { position: F64, slope: F64, bend: F64 }
+
+// The steepest curve that can be taught stays well inside this range.
+pub fn Pose.is_bounded(self) -> Bool {
+  @position.abs() <= 1e36 and @slope.abs() <= 1e33 and @bend.abs() <= 1e30
+}
+
+// A piece that crosses 0 degrees carries on past 360.
+pub type Unwrapped = F64 where 0.0 <= it <= 720.0
+
+// A place where two pieces meet. Both take their pose from it, so there's no jump between them.
+pub data Knot { angle: Unwrapped, pose: Pose } where pose.is_bounded()
+
+pub data Piece { start: Knot, end: Knot } where start.angle < end.angle
+
+type Control = F64 where -1e37 <= it <= 1e37
+type Fraction = F64 where 0.0 <= it <= 1.0
+
+pub fn Piece.width(self) -> F64 { @end.angle - @start.angle }
+
+pub fn Piece.position_controls(self) -> [Control; 4] {
+  (start, end, third) = (@start.pose, @end.pose, @width() / 3.0)
+  [
+    start.position,
+    start.position + third * start.slope,
+    end.position - third * end.slope,
+    end.position,
+  ]
+}
+
+pub fn Piece.slope_controls(self) -> [Control; 3] {
+  [@start.pose.slope, @start.pose.slope + @width() / 2.0 * @start.pose.bend, @end.pose.slope]
+}
+
+pub fn Piece.pose_at(self, angle: F64) -> Pose {
+  require @start.angle <= angle <= @end.angle
+
+  t = (angle - @start.angle) / @width()
+  Pose {
+    position: cubic(@position_controls(), t),
+    slope: quadratic(@slope_controls(), t),
+    bend: blend(@start.pose.bend, @end.pose.bend, t),
+  }
+}
+
+fn cubic(controls: [Control; 4], t: Fraction) -> Control {
+  [a, b, c, d] = controls
+  quadratic([blend(a, b, t), blend(b, c, t), blend(c, d, t)], t)
+}
+
+fn quadratic(controls: [Control; 3], t: Fraction) -> Control {
+  [a, b, c] = controls
+  blend(blend(a, b, t), blend(b, c, t), t)
+}
+
+// Returns the number that's the fraction `t` of the way from `a` to `b`. The clamp only undoes
+// rounding, which could otherwise carry it just past one of them.
+fn blend(a: Control, b: Control, t: Fraction) -> Control {
+  if t == 0.0 { return a }
+  if t == 1.0 { return b }
+  (a + t * (b - a)).clamp(min(a, b), max(a, b))
+}
