@@ -1,4 +1,4 @@
 // An electronic cam for a labeling machine, for firmware in C to call.
 
-import ./src/curve
+import ./src/spline
 import ./src/points
