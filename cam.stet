@@ -1,4 +1,39 @@
-// An electronic cam for a labeling machine, for firmware in C to call.
+// An electronic cam for a labeling machine, for firmware in C to call. Angles are in degrees, the
+// shaft's speed is in revolutions per minute, and the arm moves in millimeters and seconds.
 
+import ./src/curve { Curve }
+import ./src/motion { Motion, Rpm, motion_at }
+import ./src/points { Point, in_shaft_order }
+import ./src/refusal { Refusal }
 import ./src/spline
-import ./src/points
+import ./src/units { wrap_angle }
+
+// The curve that the arm follows, once one has been accepted.
+pub type Cam { curve: Curve? = none }
+
+// Why a cam can't say where the arm should be.
+pub type Fault =
+  // No curve has been accepted yet.
+  | not_taught
+  // The shaft's angle isn't finite.
+  | bad_angle
+  // The shaft's speed isn't finite, or is beyond `max_magnitude`.
+  | bad_rpm
+
+// Makes a cam that has no curve yet.
+export fn Cam.new() -> Cam { Cam {} }
+
+// Fits a curve through the points, which may be in any order, and puts it in use. If it's refused,
+// the previous curve stays in use.
+export fn Cam.teach(edit self, points: [Point]) fails Refusal {
+  @curve = spline.fit(in_shaft_order(points))
+}
+
+// Returns the arm's motion when the shaft is at `angle`, on any revolution, and turns steadily at
+// `rpm`, which is negative if it runs backward.
+export fn Cam.follow(self, angle: F64, rpm: F64) -> Motion fails Fault {
+  curve = @curve else fail :not_taught
+  shaft_angle = wrap_angle(angle) else fail :bad_angle
+  shaft_rpm = Rpm.of(rpm) else fail :bad_rpm
+  motion_at(curve.pose_at(shaft_angle), shaft_rpm)
+}

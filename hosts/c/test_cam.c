@@ -1,0 +1,79 @@
+// Tests the built library through its header, as firmware would call it.
+#include <math.h>
+#include <stdio.h>
+#include <stdlib.h>
+
+#include "cam.h"
+
+#define EXPECT(condition) \
+  ((condition) ? (void)0 : (printf("%s:%d: failed: %s\n", __FILE__, __LINE__, #condition), exit(1)))
+
+static const cam_Point stroke[] = {{.angle = 0, .position = 0}, {.angle = 180, .position = 90}};
+
+static bool is_near(double a, double b) { return fabs(a - b) < 1e-6; }
+
+static cam_Motion follow(const cam_Cam *cam, double angle, double rpm) {
+  cam_MotionOrFault answer = cam_Cam_follow(cam, angle, rpm);
+  EXPECT(answer.kind == cam_MotionOrFault_ok);
+  return answer.ok;
+}
+
+static bool fails_with(cam_MotionOrFault answer, cam_Fault fault) {
+  return answer.kind == cam_MotionOrFault_failed && answer.failed == fault;
+}
+
+static void teach(cam_Cam *cam, const cam_Point *points, size_t count) {
+  cam_NothingOrRefusal answer = cam_Cam_teach(cam, (cam_PointSlice){points, count});
+  EXPECT(answer.kind == cam_NothingOrRefusal_ok);
+}
+
+static cam_Refusal refusal_of(cam_Cam *cam, const cam_Point *points, size_t count) {
+  cam_NothingOrRefusal answer = cam_Cam_teach(cam, (cam_PointSlice){points, count});
+  EXPECT(answer.kind == cam_NothingOrRefusal_failed);
+  return answer.failed;
+}
+
+static void test_following(cam_Cam *cam) {
+  EXPECT(fails_with(cam_Cam_follow(cam, 0, 0), cam_Fault_not_taught));
+  teach(cam, stroke, 2);
+
+  cam_Motion motion = follow(cam, -315, -30);
+  EXPECT(is_near(motion.position, 14.0625));
+  EXPECT(is_near(motion.speed, -101.25));
+  EXPECT(is_near(motion.acceleration, 270));
+
+  EXPECT(fails_with(cam_Cam_follow(cam, NAN, 30), cam_Fault_bad_angle));
+  EXPECT(fails_with(cam_Cam_follow(cam, 45, INFINITY), cam_Fault_bad_rpm));
+}
+
+static void test_the_points_are_copied(cam_Cam *cam) {
+  cam_Point points[] = {stroke[0], stroke[1]};
+  teach(cam, points, 2);
+  points[1].position = 5;
+  EXPECT(follow(cam, 180, 30).position == 90);
+}
+
+static void test_refusals(cam_Cam *cam) {
+  teach(cam, stroke, 2);
+  EXPECT(refusal_of(cam, NULL, 0).kind == cam_Refusal_no_points);
+
+  cam_Point unreadable[] = {stroke[0], {.angle = 90, .position = NAN}};
+  cam_Refusal refusal = refusal_of(cam, unreadable, 2);
+  EXPECT(refusal.kind == cam_Refusal_bad_point && refusal.bad_point == 1);
+
+  EXPECT(follow(cam, 180, 30).position == 90);
+}
+
+static void run(void (*test)(cam_Cam *)) {
+  cam_Cam cam;
+  cam_Cam_new(&cam);
+  test(&cam);
+  cam_drop_Cam(&cam);
+}
+
+int main(void) {
+  run(test_following);
+  run(test_the_points_are_copied);
+  run(test_refusals);
+  puts("The C tests passed.");
+}
