@@ -2,14 +2,20 @@
 // shaft's speed is in revolutions per minute, and the arm moves in millimeters and seconds.
 
 import ./src/curve { Curve }
+import ./src/extremes { cut_at_extremes }
+import ./src/limits { CheckedLimits, Limits }
 import ./src/motion { Motion, Rpm, motion_at }
 import ./src/points { Point, in_shaft_order }
 import ./src/refusal { Refusal }
 import ./src/spline
+import ./src/travel { check_travel, held_inside }
 import ./src/units { wrap_angle }
 
 // The curve that the arm follows, once one has been accepted.
-pub type Cam { curve: Curve? = none }
+pub type Cam { profile: Profile? = none }
+
+// A curve, and the limits that it was accepted for.
+type Profile { curve: Curve, limits: CheckedLimits }
 
 // Why a cam can't say where the arm should be.
 pub type Fault =
@@ -25,15 +31,21 @@ export fn Cam.new() -> Cam { Cam {} }
 
 // Fits a curve through the points, which may be in any order, and puts it in use. If it's refused,
 // the previous curve stays in use.
-export fn Cam.teach(edit self, points: [Point]) fails Refusal {
-  @curve = spline.fit(in_shaft_order(points))
+export fn Cam.teach(edit self, points: [Point], limits: Limits) fails Refusal {
+  checked_limits = limits.checked()
+  ordered = in_shaft_order(points)
+  curve = cut_at_extremes(spline.fit(ordered))
+  check_travel(curve, ordered, checked_limits)
+  @profile = Profile { curve, limits: checked_limits }
 }
 
 // Returns the arm's motion when the shaft is at `angle`, on any revolution, and turns steadily at
 // `rpm`, which is negative if it runs backward.
 export fn Cam.follow(self, angle: F64, rpm: F64) -> Motion fails Fault {
-  curve = @curve else fail :not_taught
+  profile = @profile else fail :not_taught
   shaft_angle = wrap_angle(angle) else fail :bad_angle
   shaft_rpm = Rpm.of(rpm) else fail :bad_rpm
-  motion_at(curve.pose_at(shaft_angle), shaft_rpm)
+
+  motion = motion_at(profile.curve.pose_at(shaft_angle), shaft_rpm)
+  Motion { ..motion, position: held_inside(motion.position, profile.limits) }
 }

@@ -1,13 +1,23 @@
-import ./tests/model { Sketch, points_of }
+import ./src/refusal { Overshoot }
+import ./tests/model { Model, Sketch, points_of }
 
 fn points(pairs: [(F64, F64)]) -> List<Point> {
   pairs.map(((angle, position)) => Point { angle, position })
 }
 
-fn taught(taught_points: [Point]) -> Cam {
+fn travel(min_position: F64, max_position: F64) -> Limits { Limits { min_position, max_position } }
+
+const roomy = travel(-1e6, 1e6)
+
+fn taught(taught_points: [Point], limits: Limits = roomy) -> Cam {
   var cam = Cam()
-  cam.teach(taught_points)
+  cam.teach(taught_points, limits)
   cam
+}
+
+fn overshoot_of(taught_points: [Point], limits: Limits) -> Overshoot? {
+  _ = taught(taught_points, limits) catch Refusal.overshoot(overshoot) { return overshoot }
+  none
 }
 
 // Goes out by 90 mm in half a revolution, as 90 * (3t² - 2t³), and comes back the same way.
@@ -53,4 +63,85 @@ test "a cam that can't answer says why" {
   expect taught(stroke).follow(bad, 1.0) fails :bad_angle
   expect taught(stroke).follow(1.0, bad) fails :bad_rpm
   expect taught(stroke).follow(1.0, 2e9) fails :bad_rpm
+}
+
+// Its points are from 0 to 90 mm, but halfway between the last two it bulges to 112.5 mm.
+fn bulge(turned_by: F64) -> List<Point> {
+  points([(turned_by, 0.0), (turned_by + 120.0, 90.0), (turned_by + 240.0, 90.0)])
+}
+
+test "an overshoot between taught points is refused with its angle" {
+  (turned_by, angle) = each((0.0, 180.0), (170.0, 350.0), (190.0, 10.0))
+  overshoot = overshoot_of(bulge(turned_by), travel(0.0, 112.499999)) else panic("it's refused")
+  expect overshoot.angle.is_near(angle, 1e-9) and overshoot.position.is_near(112.5, 1e-9)
+}
+
+test "so is one below the travel" {
+  dip = bulge(0.0).map(point => Point { ..point, position: -point.position })
+  overshoot = overshoot_of(dip, travel(-100.0, 0.0)) else panic("it's refused")
+  expect overshoot.angle.is_near(180.0, 1e-9) and overshoot.position.is_near(-112.5, 1e-9)
+}
+
+test "a taught point gets no allowance for rounding" {
+  expect overshoot_of(stroke, travel(0.0, 90.0 - 1e-12)) is not none
+  expect overshoot_of(stroke, travel(1e-12, 90.0)) is not none
+}
+
+test "a curve may use all of the travel" {
+  turned_by = F64(each(0..50)) * 7.3
+  wave = [0.1, 50.2, 100.3, 50.2]
+  cam = taught(
+    List.filled_by(4, i => Point { angle: turned_by + 90.0 * F64(i), position: wave[i] }),
+    travel(0.1, 100.3),
+  )
+
+  for offset in [-1e-7, 0.0, 1e-7] {
+    expect cam.follow(turned_by + offset, 1.0).position >= 0.1
+    expect cam.follow(turned_by + 180.0 + offset, 1.0).position <= 100.3
+  }
+
+  expect overshoot_of(bulge(turned_by), travel(0.0, 112.5)) is none
+}
+
+test "a curve is refused just when the model leaves the travel" (sketch: Sketch) {
+  sketched = points_of(sketch)
+  model = Model(sketched)
+  (low, high) = model.range(0)
+  expect overshoot_of(sketched, travel(low - 1e-5, high + 1e-5)) is none
+
+  for (limits, extreme) in [(travel(low + 1e-5, 1e6), low), (travel(-1e6, high - 1e-5), high)] {
+    overshoot = overshoot_of(sketched, limits) else panic("it's refused")
+    expect 0.0 <= overshoot.angle < 360.0 and overshoot.position.is_near(extreme, 1e-5)
+    expect model.derivative(0, overshoot.angle).is_near(extreme, 1e-5)
+  }
+}
+
+test "an accepted curve is still the model's" (sketch: Sketch) {
+  (cam, model) = (taught(points_of(sketch)), Model(points_of(sketch)))
+  for step in 0..100 {
+    angle = F64(step) * 3.6
+    expected = Motion {
+      position: model.derivative(0, angle),
+      speed: model.derivative(1, angle) * 6.0,
+      acceleration: model.derivative(2, angle) * 36.0,
+    }
+
+    expect cam.follow(angle, 1.0).is_near(expected, 1e-6)
+  }
+}
+
+test "a refused curve leaves the previous one in use, with its own travel" {
+  var cam = taught(stroke)
+  before = cam.follow(135.0, 30.0)
+  expect cam.teach(bulge(0.0), travel(0.0, 10.0)) fails :overshoot(_)
+  expect cam.teach([], roomy) fails :no_points
+  expect cam.follow(135.0, 30.0) == before
+
+  cam.teach(bulge(0.0), roomy)
+  expect cam.follow(180.0, 30.0).position.is_near(112.5, 1e-9)
+}
+
+test "an impossible travel is refused" {
+  (low, high) = each((90.0, 0.0), (F64.nan(), 90.0), (0.0, F64.nan()), (0.0, F64.infinity()))
+  expect taught(stroke, travel(low, high)) fails :bad_travel
 }

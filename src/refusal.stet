@@ -6,3 +6,10 @@ pub type Refusal =
   | bad_point(Size)
   // Two different positions were taught at this angle, which is from 0 up to 360.
   | conflicting_points(F64)
+  // An end of the travel isn't finite or is beyond `max_magnitude`, or the ends are swapped.
+  | bad_travel
+  // The curve leaves the arm's travel, at a taught point or between two.
+  | overshoot(Overshoot)
+
+// Where a curve goes furthest outside the arm's travel. The angle is from 0 up to 360.
+pub data Overshoot { angle: F64, position: F64 }

@@ -37,11 +37,34 @@ pub fn Model.new(points: [Point]) -> Model {
 
 // Returns the position if `order` is 0, and otherwise that derivative of it by the angle.
 pub fn Model.derivative(self, order: Int, angle: F64) -> F64 {
-  i = @points.find_last_where(point => point.angle <= angle) else @points.size - 1
+  i = @points.find_last_where(point => point.angle <= angle.floor_mod(360.0)) else @points.size - 1
   offset = (angle - @points[i].angle).floor_mod(360.0)
   [0, 1, 2, 3].sum(
     power => @coefficients[4 * i + power] * derivative_of_power(power, order, offset)
   )
+}
+
+// Returns the lowest and highest values of a derivative. It searches, and solves no equation for
+// them: each dip or peak among its samples is narrowed down by thirds.
+pub fn Model.range(self, order: Int) -> (F64, F64) {
+  (-@highest(order, -1.0), @highest(order, 1.0))
+}
+
+fn Model.highest(self, order: Int, sign: F64) -> F64 {
+  samples = List.filled_by(1440, i => sign * @derivative(order, F64(i) / 4.0))
+  var best = samples.max() else panic("there are samples")
+  for i, sample in samples {
+    if sample <= samples[(i + 1439) % 1440] or sample < samples[(i + 1) % 1440] { continue }
+    var from = F64(i - 1) / 4.0, to = F64(i + 1) / 4.0
+    for _ in 0..50 {
+      (left, right) = (from + (to - from) / 3.0, to - (to - from) / 3.0)
+      (at_left, at_right) = (sign * @derivative(order, left), sign * @derivative(order, right))
+      if at_left < at_right { from = left } else { to = right }
+      best = max(best, max(at_left, at_right))
+    }
+  }
+
+  best
 }
 
 fn derivative_of_power(power: Int, order: Int, x: F64) -> F64 {

@@ -8,6 +8,7 @@
 #define EXPECT(condition) \
   ((condition) ? (void)0 : (printf("%s:%d: failed: %s\n", __FILE__, __LINE__, #condition), exit(1)))
 
+static const cam_Limits arm = {.min_position = 0, .max_position = 90};
 static const cam_Point stroke[] = {{.angle = 0, .position = 0}, {.angle = 180, .position = 90}};
 
 static bool is_near(double a, double b) { return fabs(a - b) < 1e-6; }
@@ -23,12 +24,12 @@ static bool fails_with(cam_MotionOrFault answer, cam_Fault fault) {
 }
 
 static void teach(cam_Cam *cam, const cam_Point *points, size_t count) {
-  cam_NothingOrRefusal answer = cam_Cam_teach(cam, (cam_PointSlice){points, count});
+  cam_NothingOrRefusal answer = cam_Cam_teach(cam, (cam_PointSlice){points, count}, &arm);
   EXPECT(answer.kind == cam_NothingOrRefusal_ok);
 }
 
 static cam_Refusal refusal_of(cam_Cam *cam, const cam_Point *points, size_t count) {
-  cam_NothingOrRefusal answer = cam_Cam_teach(cam, (cam_PointSlice){points, count});
+  cam_NothingOrRefusal answer = cam_Cam_teach(cam, (cam_PointSlice){points, count}, &arm);
   EXPECT(answer.kind == cam_NothingOrRefusal_failed);
   return answer.failed;
 }
@@ -60,6 +61,11 @@ static void test_refusals(cam_Cam *cam) {
   cam_Point unreadable[] = {stroke[0], {.angle = 90, .position = NAN}};
   cam_Refusal refusal = refusal_of(cam, unreadable, 2);
   EXPECT(refusal.kind == cam_Refusal_bad_point && refusal.bad_point == 1);
+
+  cam_Point dwell[] = {stroke[0], {.angle = 120, .position = 90}, {.angle = 240, .position = 90}};
+  refusal = refusal_of(cam, dwell, 3);
+  EXPECT(refusal.kind == cam_Refusal_overshoot);
+  EXPECT(is_near(refusal.overshoot.angle, 180) && is_near(refusal.overshoot.position, 112.5));
 
   EXPECT(follow(cam, 180, 30).position == 90);
 }
