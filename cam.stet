@@ -7,6 +7,7 @@ import ./src/limits { CheckedLimits, Limits }
 import ./src/motion { Motion, Rpm, motion_at }
 import ./src/points { Point, in_shaft_order }
 import ./src/refusal { Refusal }
+import ./src/speed { fastest_rpm }
 import ./src/spline
 import ./src/travel { check_travel, held_inside }
 import ./src/units { wrap_angle }
@@ -14,8 +15,8 @@ import ./src/units { wrap_angle }
 // The curve that the arm follows, once one has been accepted.
 pub type Cam { profile: Profile? = none }
 
-// A curve, and the limits that it was accepted for.
-type Profile { curve: Curve, limits: CheckedLimits }
+// A curve, the limits that it was accepted for, and how fast it can run within them.
+type Profile { curve: Curve, limits: CheckedLimits, max_rpm: Rpm }
 
 // Why a cam can't say where the arm should be.
 pub type Fault =
@@ -29,18 +30,25 @@ pub type Fault =
 // Makes a cam that has no curve yet.
 export fn Cam.new() -> Cam { Cam {} }
 
-// Fits a curve through the points, which may be in any order, and puts it in use. If it's refused,
-// the previous curve stays in use.
-export fn Cam.teach(edit self, points: [Point], limits: Limits) fails Refusal {
+// Fits a curve through the points, which may be in any order, puts it in use, and returns its
+// `max_rpm`. If it's refused, the previous curve stays in use, with its own limits and speed.
+export fn Cam.teach(edit self, points: [Point], limits: Limits) -> F64 fails Refusal {
   checked_limits = limits.checked()
   ordered = in_shaft_order(points)
   curve = cut_at_extremes(spline.fit(ordered))
   check_travel(curve, ordered, checked_limits)
-  @profile = Profile { curve, limits: checked_limits }
+
+  max_rpm = fastest_rpm(curve, checked_limits)
+  @profile = Profile { curve, limits: checked_limits, max_rpm }
+  max_rpm
 }
 
+// Returns the recommended shaft speed, which is the fastest that the arm can follow, forward or
+// backward. It's `max_magnitude` if the arm never moves, and none until a curve has been accepted.
+export fn Cam.max_rpm(self) -> F64? { @profile?.max_rpm }
+
 // Returns the arm's motion when the shaft is at `angle`, on any revolution, and turns steadily at
-// `rpm`, which is negative if it runs backward.
+// `rpm`, which is negative if it runs backward. Above `max_rpm`, that motion may break a limit.
 export fn Cam.follow(self, angle: F64, rpm: F64) -> Motion fails Fault {
   profile = @profile else fail :not_taught
   shaft_angle = wrap_angle(angle) else fail :bad_angle

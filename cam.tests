@@ -5,13 +5,15 @@ fn points(pairs: [(F64, F64)]) -> List<Point> {
   pairs.map(((angle, position)) => Point { angle, position })
 }
 
-fn travel(min_position: F64, max_position: F64) -> Limits { Limits { min_position, max_position } }
+fn travel(min_position: F64, max_position: F64) -> Limits {
+  Limits { min_position, max_position, max_speed: 1000.0, max_acceleration: 20_000.0 }
+}
 
 const roomy = travel(-1e6, 1e6)
 
 fn taught(taught_points: [Point], limits: Limits = roomy) -> Cam {
   var cam = Cam()
-  cam.teach(taught_points, limits)
+  _ = cam.teach(taught_points, limits)
   cam
 }
 
@@ -130,18 +132,86 @@ test "an accepted curve is still the model's" (sketch: Sketch) {
   }
 }
 
-test "a refused curve leaves the previous one in use, with its own travel" {
+test "a refused curve leaves the previous one in use, with its own travel and speed" {
   var cam = taught(stroke)
-  before = cam.follow(135.0, 30.0)
+  before = (cam.follow(135.0, 30.0), cam.max_rpm())
   expect cam.teach(bulge(0.0), travel(0.0, 10.0)) fails :overshoot(_)
   expect cam.teach([], roomy) fails :no_points
-  expect cam.follow(135.0, 30.0) == before
+  expect (cam.follow(135.0, 30.0), cam.max_rpm()) == before
 
-  cam.teach(bulge(0.0), roomy)
+  _ = cam.teach(bulge(0.0), roomy)
   expect cam.follow(180.0, 30.0).position.is_near(112.5, 1e-9)
 }
 
 test "an impossible travel is refused" {
   (low, high) = each((90.0, 0.0), (F64.nan(), 90.0), (0.0, F64.nan()), (0.0, F64.infinity()))
   expect taught(stroke, travel(low, high)) fails :bad_travel
+}
+
+fn recommended(cam: Cam) -> F64 { cam.max_rpm() else panic("it was taught") }
+
+test "the speed is set by whichever limit is reached first" {
+  // At 30 rpm, the stroke peaks at 135 mm/s and 540 mm/s².
+  by_speed = Limits { ..roomy, max_speed: 270.0, max_acceleration: 1e6 }
+  expect recommended(taught(stroke, by_speed)).is_near(60.0, 1e-6)
+
+  by_acceleration = Limits { ..roomy, max_speed: 1e6, max_acceleration: 4860.0 }
+  expect recommended(taught(stroke, by_acceleration)).is_near(90.0, 1e-6)
+}
+
+test "teaching returns the recommended speed" {
+  var cam = Cam()
+  expect cam.max_rpm() is none
+  rpm = cam.teach(stroke, roomy)
+  expect cam.max_rpm() == rpm
+}
+
+test "an arm that never moves can follow any speed" {
+  cam = taught(points([(10.0, 5.0), (20.0, 5.0), (300.0, 5.0)]), travel(5.0, 5.0))
+  expect cam.max_rpm() == 1e9
+  expect cam.follow(15.0, 1e9) == Motion { position: 5.0, speed: 0.0, acceleration: 0.0 }
+}
+
+test "at the recommended speed, the model just reaches a limit" (sketch: Sketch, a: u8, b: u16) {
+  limits = Limits { ..roomy, max_speed: F64(a) + 1.0, max_acceleration: F64(b) + 1.0 }
+  sketched = points_of(sketch)
+  if sketched.all(point => point.position == sketched[0].position) { return }
+
+  model = Model(sketched)
+  (slopes, bends) = (model.range(1), model.range(2))
+  rate = recommended(taught(sketched, limits)) * 360.0 / 60.0
+  speed = max(-slopes.0, slopes.1) * rate
+  acceleration = max(-bends.0, bends.1) * rate * rate
+  expect max(speed / limits.max_speed, acceleration / limits.max_acceleration).is_near(1.0, 1e-6)
+}
+
+test "an impossible speed or acceleration limit is refused" {
+  bad = each(0.0, -1.0, 1e-10, 2e9, F64.nan(), F64.infinity())
+  expect taught(stroke, Limits { ..roomy, max_speed: bad }) fails :bad_max_speed
+  expect taught(stroke, Limits { ..roomy, max_acceleration: bad }) fails :bad_max_acceleration
+}
+
+// Points that are as close together and as far apart as they can be, and some that are worse.
+const awkward_angles = [0.0, -0.0, 1e-300, 1.1e-9, 2.2e-9, 1e-4, 180.0, -1.1e-9, -1e-13, 1e300]
+const awkward_positions = [0.0, 5e-324, 1e-9, 1.0, -1.0, 1e9, -1e9]
+
+test "awkward points are either refused or followed safely" (picks: List<(u8, u8)>, is_slow: Bool) {
+  awkward = picks.first_items(6).map(((a, p)) => Point {
+    angle: awkward_angles[a % awkward_angles.size],
+    position: awkward_positions[p % awkward_positions.size],
+  })
+
+  rate = if is_slow { 1e-9 } else { 1e9 }
+  limits = Limits { ..travel(-1e9, 1e9), max_speed: rate, max_acceleration: rate }
+  cam = taught(awkward, limits) catch refusal {
+    expect refusal is :no_points | :conflicting_points(_) | :overshoot(_)
+    return
+  }
+
+  for angle in awkward_angles[..] + [5e-10, 90.0, 270.0] {
+    motion = cam.follow(angle, -recommended(cam))
+    expect motion.position.abs() <= 1e9
+    expect motion.speed.abs() <= rate and motion.acceleration.abs() <= rate
+    expect cam.follow(angle, 1e9).acceleration.is_finite()
+  }
 }

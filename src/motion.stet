@@ -6,7 +6,7 @@ import ./units { max_magnitude }
 // The shaft's speed, which is negative when it runs backward.
 pub type Rpm = F64 where -max_magnitude <= it <= max_magnitude
 
-const degrees_per_second_per_rpm = 6.0
+pub const degrees_per_second_per_rpm = 6.0
 
 // The arm's position in mm, its speed in mm/s, and its acceleration in mm/s². The last two are
 // positive toward higher positions.

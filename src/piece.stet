@@ -37,6 +37,8 @@ pub fn Piece.slope_controls(self) -> [Control; 3] {
   [@start.pose.slope, @start.pose.slope + @width() / 2.0 * @start.pose.bend, @end.pose.slope]
 }
 
+pub fn Piece.bend_controls(self) -> [Control; 2] { [@start.pose.bend, @end.pose.bend] }
+
 pub fn Piece.pose_at(self, angle: F64) -> Pose {
   require @start.angle <= angle <= @end.angle
 
@@ -44,7 +46,7 @@ pub fn Piece.pose_at(self, angle: F64) -> Pose {
   Pose {
     position: cubic(@position_controls(), t),
     slope: quadratic(@slope_controls(), t),
-    bend: blend(@start.pose.bend, @end.pose.bend, t),
+    bend: linear(@bend_controls(), t),
   }
 }
 
@@ -55,8 +57,10 @@ fn cubic(controls: [Control; 4], t: Fraction) -> Control {
 
 fn quadratic(controls: [Control; 3], t: Fraction) -> Control {
   [a, b, c] = controls
-  blend(blend(a, b, t), blend(b, c, t), t)
+  linear([blend(a, b, t), blend(b, c, t)], t)
 }
+
+fn linear(controls: [Control; 2], t: Fraction) -> Control { blend(controls[0], controls[1], t) }
 
 // Returns the number that's the fraction `t` of the way from `a` to `b`. The clamp only undoes
 // rounding, which could otherwise carry it just past one of them.

@@ -8,6 +8,10 @@ pub type Refusal =
   | conflicting_points(F64)
   // An end of the travel isn't finite or is beyond `max_magnitude`, or the ends are swapped.
   | bad_travel
+  // The speed limit isn't from 1 / `max_magnitude` to `max_magnitude`.
+  | bad_max_speed
+  // The acceleration limit isn't in that range.
+  | bad_max_acceleration
   // The curve leaves the arm's travel, at a taught point or between two.
   | overshoot(Overshoot)
 

@@ -8,7 +8,9 @@
 #define EXPECT(condition) \
   ((condition) ? (void)0 : (printf("%s:%d: failed: %s\n", __FILE__, __LINE__, #condition), exit(1)))
 
-static const cam_Limits arm = {.min_position = 0, .max_position = 90};
+static const cam_Limits arm = {
+  .min_position = 0, .max_position = 90, .max_speed = 270, .max_acceleration = 20000,
+};
 static const cam_Point stroke[] = {{.angle = 0, .position = 0}, {.angle = 180, .position = 90}};
 
 static bool is_near(double a, double b) { return fabs(a - b) < 1e-6; }
@@ -23,14 +25,15 @@ static bool fails_with(cam_MotionOrFault answer, cam_Fault fault) {
   return answer.kind == cam_MotionOrFault_failed && answer.failed == fault;
 }
 
-static void teach(cam_Cam *cam, const cam_Point *points, size_t count) {
-  cam_NothingOrRefusal answer = cam_Cam_teach(cam, (cam_PointSlice){points, count}, &arm);
-  EXPECT(answer.kind == cam_NothingOrRefusal_ok);
+static double teach(cam_Cam *cam, const cam_Point *points, size_t count) {
+  cam_F64OrRefusal answer = cam_Cam_teach(cam, (cam_PointSlice){points, count}, &arm);
+  EXPECT(answer.kind == cam_F64OrRefusal_ok);
+  return answer.ok;
 }
 
 static cam_Refusal refusal_of(cam_Cam *cam, const cam_Point *points, size_t count) {
-  cam_NothingOrRefusal answer = cam_Cam_teach(cam, (cam_PointSlice){points, count}, &arm);
-  EXPECT(answer.kind == cam_NothingOrRefusal_failed);
+  cam_F64OrRefusal answer = cam_Cam_teach(cam, (cam_PointSlice){points, count}, &arm);
+  EXPECT(answer.kind == cam_F64OrRefusal_failed);
   return answer.failed;
 }
 
@@ -70,6 +73,14 @@ static void test_refusals(cam_Cam *cam) {
   EXPECT(follow(cam, 180, 30).position == 90);
 }
 
+static void test_the_recommended_speed(cam_Cam *cam) {
+  EXPECT(!cam_Cam_max_rpm(cam).is_some);
+
+  double rpm = teach(cam, stroke, 2);
+  EXPECT(is_near(rpm, 60) && cam_Cam_max_rpm(cam).value == rpm);
+  EXPECT(follow(cam, 90, rpm).speed <= arm.max_speed);
+}
+
 static void run(void (*test)(cam_Cam *)) {
   cam_Cam cam;
   cam_Cam_new(&cam);
@@ -81,5 +92,6 @@ int main(void) {
   run(test_following);
   run(test_the_points_are_copied);
   run(test_refusals);
+  run(test_the_recommended_speed);
   puts("The C tests passed.");
 }
