@@ -10,3 +10,7 @@ stet build --lib c cam.stet -o dist/c
 
 compile test_cam
 dist/test_cam
+
+compile labeler
+dist/labeler > dist/labeler.txt
+diff hosts/c/labeler.expected dist/labeler.txt
