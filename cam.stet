@@ -1,6 +1,8 @@
 // An electronic cam for a labeling machine, for firmware in C to call. Angles are in degrees, the
 // shaft's speed is in revolutions per minute, and the arm moves in millimeters and seconds.
 
+must only panic explicitly
+
 import ./src/curve { Curve }
 import ./src/extremes { cut_at_extremes }
 import ./src/limits { CheckedLimits, Limits }
@@ -50,6 +52,11 @@ export fn Cam.max_rpm(self) -> F64? { @profile?.max_rpm }
 // Returns the arm's motion when the shaft is at `angle`, on any revolution, and turns steadily at
 // `rpm`, which is negative if it runs backward. Above `max_rpm`, that motion may break a limit.
 export fn Cam.follow(self, angle: F64, rpm: F64) -> Motion fails Fault {
+  claim never panics
+  claim never allocates
+  claim never frees
+  claim terminates
+
   profile = @profile else fail :not_taught
   shaft_angle = wrap_angle(angle) else fail :bad_angle
   shaft_rpm = Rpm.of(rpm) else fail :bad_rpm

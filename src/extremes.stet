@@ -11,11 +11,22 @@ import ./piece { Knot, Piece }
 pub fn cut_at_extremes(curve: Curve) -> Curve {
   var knots = List<Knot>()
   for index in 0..curve.knots.size {
+    invariant (index == 0) == knots.is_empty()
+    invariant every i in 1..knots.size { knots[i - 1].angle < knots[i].angle }
+    invariant if index > 0 { knots[0].angle == curve.knots[0].angle }
+    invariant if index > 0 {
+      knots[knots.size - 1].angle < curve.piece(index - 1).end.angle
+    }
+
     piece = curve.piece(index)
     knots.push(piece.start)
     for angle in turning_angles(piece) {
+      invariant not knots.is_empty() and knots[0].angle == curve.knots[0].angle
+      invariant every i in 1..knots.size { knots[i - 1].angle < knots[i].angle }
+      invariant piece.start.angle <= knots[knots.size - 1].angle < piece.end.angle
+
       if knots[knots.size - 1].angle < angle < piece.end.angle {
-        knots.push(Knot { angle, pose: piece.pose_at(angle) })
+        knots.push(Knot(angle, piece.pose_at(angle)))
       }
     }
   }

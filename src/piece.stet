@@ -5,8 +5,8 @@
 // its bend in mm/degree².
 pub data Pose { position: F64, slope: F64, bend: F64 }
 
-// The steepest curve that can be taught stays well inside this range.
-pub fn Pose.is_bounded(self) -> Bool {
+// Inside these bounds, nothing that's worked out from a pose can overflow.
+fn Pose.is_bounded(self) -> Bool {
   @position.abs() <= 1e36 and @slope.abs() <= 1e33 and @bend.abs() <= 1e30
 }
 
@@ -16,12 +16,26 @@ pub type Unwrapped = F64 where 0.0 <= it <= 720.0
 // A place where two pieces meet. Both take their pose from it, so there's no jump between them.
 pub data Knot { angle: Unwrapped, pose: Pose } where pose.is_bounded()
 
+// Makes a knot on a curve that was taught. Its points are at most 2e9 mm and at least 1e-9 degrees
+// apart, so its bend is at most about 1e28, which puts its slope below 1e31 and its position below
+// 1e34.
+pub fn Knot.new(angle: Unwrapped, pose: Pose) -> Knot {
+  claim identical(result.angle, angle) and identical(result.pose, pose)
+
+  if not pose.is_bounded() { panic("no curve that can be taught is this steep") }
+  Knot { angle, pose }
+}
+
 pub data Piece { start: Knot, end: Knot } where start.angle < end.angle
 
 type Control = F64 where -1e37 <= it <= 1e37
 type Fraction = F64 where 0.0 <= it <= 1.0
 
-pub fn Piece.width(self) -> F64 { @end.angle - @start.angle }
+pub fn Piece.width(self) -> F64 {
+  claim 0.0 < result <= 720.0
+
+  @end.angle - @start.angle
+}
 
 pub fn Piece.position_controls(self) -> [Control; 4] {
   (start, end, third) = (@start.pose, @end.pose, @width() / 3.0)
@@ -42,12 +56,20 @@ pub fn Piece.bend_controls(self) -> [Control; 2] { [@start.pose.bend, @end.pose.
 pub fn Piece.pose_at(self, angle: F64) -> Pose {
   require @start.angle <= angle <= @end.angle
 
-  t = (angle - @start.angle) / @width()
+  t = fraction(@start.angle, @end.angle, angle)
   Pose {
     position: cubic(@position_controls(), t),
     slope: quadratic(@slope_controls(), t),
     bend: linear(@bend_controls(), t),
   }
+}
+
+fn fraction(start: Unwrapped, end: Unwrapped, angle: F64) -> F64 {
+  require start < end, start <= angle <= end
+
+  claim 0.0 <= result <= 1.0
+
+  (angle - start) / (end - start)
 }
 
 fn cubic(controls: [Control; 4], t: Fraction) -> Control {
@@ -64,7 +86,9 @@ fn linear(controls: [Control; 2], t: Fraction) -> Control { blend(controls[0], c
 
 // Returns the number that's the fraction `t` of the way from `a` to `b`. The clamp only undoes
 // rounding, which could otherwise carry it just past one of them.
-fn blend(a: Control, b: Control, t: Fraction) -> Control {
+fn blend(a: Control, b: Control, t: Fraction) -> F64 {
+  claim a <= result <= b or b <= result <= a
+
   if t == 0.0 { return a }
   if t == 1.0 { return b }
   (a + t * (b - a)).clamp(min(a, b), max(a, b))

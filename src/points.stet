@@ -13,8 +13,14 @@ pub data CheckedPoint { angle: Angle, position: Millimeters }
 // rounding error once they're wrapped, would force the arm to stop between them.
 const min_gap = 1e-9
 
+pub spec fn is_rising(points: [CheckedPoint]) -> Bool {
+  every i in 1..points.size { points[i - 1].angle < points[i].angle }
+}
+
 // Returns one point for each taught angle, in rising order.
 pub fn in_shaft_order(taught: [Point]) -> List<CheckedPoint> fails Refusal {
+  claim if succeeds { not result.is_empty() and is_rising(result) }
+
   var points = List<CheckedPoint>()
   for index, point in taught {
     angle = wrap_angle(point.angle) else fail :bad_point(index)
@@ -27,12 +33,15 @@ pub fn in_shaft_order(taught: [Point]) -> List<CheckedPoint> fails Refusal {
 
   var distinct: List<CheckedPoint> = [first]
   for point in points[1..] {
+    invariant not distinct.is_empty() and is_rising(distinct)
+
     previous = distinct[distinct.size - 1]
     if point.angle - previous.angle < min_gap {
       check_same_position(previous, point)
     } else if first.angle + revolution - point.angle < min_gap {
       check_same_position(first, point)
     } else {
+      prove previous.angle < point.angle
       distinct.push(point)
     }
   }

@@ -3,7 +3,7 @@
 
 import ./curve { Curve }
 import ./piece { Knot, Pose }
-import ./points { CheckedPoint }
+import ./points { CheckedPoint, is_rising }
 import ./units { revolution }
 
 // The straight line from one point to the next.
@@ -12,15 +12,18 @@ data Chord { width: F64, slope: F64 }
 // Returns the spline through points that are in shaft order.
 pub fn fit(points: [CheckedPoint]) -> Curve {
   require not points.is_empty()
+  proved require is_rising(points)
 
   chords = List.filled_by(points.size, i => chord_from(points, i))
   bends = solve_bends(chords)
 
   var knots = List<Knot>()
   for i, point in points {
+    invariant knots.size == i and every k in 0..i { knots[k].angle == points[k].angle }
+
     slope = chords[i].slope - chords[i].width * (2.0 * bends[i] + bends[i + 1]) / 6.0
     pose = Pose { position: point.position, slope, bend: bends[i] }
-    knots.push(Knot { angle: point.angle, pose })
+    knots.push(Knot(point.angle, pose))
   }
 
   Curve { knots }
