@@ -9,9 +9,9 @@ import ./src/limits { CheckedLimits, Limits }
 import ./src/motion { Motion, Rpm, motion_at }
 import ./src/points { Point, in_shaft_order }
 import ./src/refusal { Refusal }
-import ./src/speed { fastest_rpm }
+import ./src/speed { fastest_rpm, keeps_to }
 import ./src/spline
-import ./src/travel { check_travel, held_inside }
+import ./src/travel { check_travel, held_inside, is_inside_travel }
 import ./src/units { wrap_angle }
 
 // The curve that the arm follows, once one has been accepted.
@@ -19,6 +19,8 @@ pub type Cam { profile: Profile? = none }
 
 // A curve, the limits that it was accepted for, and how fast it can run within them.
 type Profile { curve: Curve, limits: CheckedLimits, max_rpm: Rpm }
+  claim is_inside_travel(@curve, @limits)
+  claim @max_rpm == fastest_rpm(@curve, @limits)
 
 // Why a cam can't say where the arm should be.
 pub type Fault =
@@ -35,6 +37,21 @@ export fn Cam.new() -> Cam { Cam {} }
 // Fits a curve through the points, which may be in any order, puts it in use, and returns its
 // `max_rpm`. If it's refused, the previous curve stays in use, with its own limits and speed.
 export fn Cam.teach(edit self, points: [Point], limits: Limits) -> F64 fails Refusal {
+  // A refused curve changes nothing.
+  claim if fails { identical(self, old self) }
+
+  // An accepted one is held to the caller's own limits, and to the speed that the caller is told.
+  claim if succeeds {
+    @profile is some(profile)
+      and profile.limits.min_position == limits.min_position
+      and profile.limits.max_position == limits.max_position
+      and profile.limits.max_speed == limits.max_speed
+      and profile.limits.max_acceleration == limits.max_acceleration
+      and profile.max_rpm == result
+  }
+
+  claim if succeeds { result > 0.0 and @max_rpm() == result }
+
   checked_limits = limits.checked()
   ordered = in_shaft_order(points)
   curve = cut_at_extremes(spline.fit(ordered))
@@ -52,6 +69,23 @@ export fn Cam.max_rpm(self) -> F64? { @profile?.max_rpm }
 // Returns the arm's motion when the shaft is at `angle`, on any revolution, and turns steadily at
 // `rpm`, which is negative if it runs backward. Above `max_rpm`, that motion may break a limit.
 export fn Cam.follow(self, angle: F64, rpm: F64) -> Motion fails Fault {
+  // The arm is never sent outside its travel, whatever the shaft does.
+  claim if succeeds and @profile is some(profile) {
+    profile.limits.min_position <= result.position <= profile.limits.max_position
+  }
+
+  // That isn't done by cutting the curve short.
+  claim if succeeds and @profile is some(profile) and wrap_angle(angle) is some(wrapped) {
+    (result.position - profile.curve.pose_at(wrapped).position).abs() <= 1e-6
+  }
+
+  // Up to the recommended speed, in either direction, no other limit is broken.
+  claim if succeeds and @profile is some(profile) and rpm.abs() <= profile.max_rpm {
+    result.speed.abs() <= profile.limits.max_speed
+      and result.acceleration.abs() <= profile.limits.max_acceleration
+  }
+
+  claim succeeds == (@profile is not none and wrap_angle(angle) is not none and rpm.abs() <= 1e9)
   claim never panics
   claim never allocates
   claim never frees
@@ -62,5 +96,6 @@ export fn Cam.follow(self, angle: F64, rpm: F64) -> Motion fails Fault {
   shaft_rpm = Rpm.of(rpm) else fail :bad_rpm
 
   motion = motion_at(profile.curve.pose_at(shaft_angle), shaft_rpm)
+  prove if rpm.abs() <= profile.max_rpm { keeps_to(motion, profile.limits) }
   Motion { ..motion, position: held_inside(motion.position, profile.limits) }
 }

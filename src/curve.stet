@@ -21,7 +21,38 @@ pub fn Curve.piece(self, index: Size) -> Piece {
 }
 
 pub fn Curve.pose_at(self, angle: Angle) -> Pose {
+  // A bound on every control value holds at every angle.
+  claim every low: F64, high: F64 {
+    if @positions_within(low, high) { low <= result.position <= high }
+  }
+
+  claim every peak: F64 {
+    if @slopes_within(peak) { result.slope.abs() <= peak }
+  }
+
+  claim every peak: F64 {
+    if @bends_within(peak) { result.bend.abs() <= peak }
+  }
+
   unwrapped = if angle < @knots[0].angle { angle + revolution } else { angle }
   passed = @knots.partition_point(knot => knot.angle <= unwrapped)
   @piece(passed - 1).pose_at(unwrapped)
+}
+
+pub spec fn Curve.positions_within(self, low: F64, high: F64) -> Bool {
+  every i in 0..@knots.size {
+    @piece(i).position_controls().all(control => low <= control <= high)
+  }
+}
+
+pub spec fn Curve.slopes_within(self, peak: F64) -> Bool {
+  every i in 0..@knots.size {
+    @piece(i).slope_controls().all(control => control.abs() <= peak)
+  }
+}
+
+pub spec fn Curve.bends_within(self, peak: F64) -> Bool {
+  every i in 0..@knots.size {
+    @piece(i).bend_controls().all(control => control.abs() <= peak)
+  }
 }

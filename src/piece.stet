@@ -53,8 +53,17 @@ pub fn Piece.slope_controls(self) -> [Control; 3] {
 
 pub fn Piece.bend_controls(self) -> [Control; 2] { [@start.pose.bend, @end.pose.bend] }
 
+// Returns true if the value is no lower than the lowest control, and no higher than the highest.
+pub spec fn is_among(value: F64, controls: [Control]) -> Bool {
+  controls.any(control => control <= value) and controls.any(control => value <= control)
+}
+
 pub fn Piece.pose_at(self, angle: F64) -> Pose {
   require @start.angle <= angle <= @end.angle
+
+  claim is_among(result.position, @position_controls())
+  claim is_among(result.slope, @slope_controls())
+  claim is_among(result.bend, @bend_controls())
 
   t = fraction(@start.angle, @end.angle, angle)
   Pose {

@@ -2,11 +2,23 @@
 
 import ./curve { Curve }
 import ./limits { CheckedLimits }
-import ./motion { Rpm, degrees_per_second_per_rpm }
-import ./units { max_magnitude }
+import ./motion { Motion, Rpm, degrees_per_second_per_rpm, motion_at }
+import ./piece { Pose }
+import ./units { Angle, max_magnitude }
 
 // Returns the fastest steady speed at which the arm keeps to its limits all the way around.
-pub fn fastest_rpm(curve: Curve, limits: CheckedLimits) -> Rpm { rpm_for(peaks_of(curve), limits) }
+pub fn fastest_rpm(curve: Curve, limits: CheckedLimits) -> Rpm {
+  claim result > 0.0
+  claim every angle: Angle, rpm: Rpm {
+    if rpm.abs() <= result { keeps_to(motion_at(curve.pose_at(angle), rpm), limits) }
+  }
+
+  rpm_for(peaks_of(curve), limits)
+}
+
+pub spec fn keeps_to(motion: Motion, limits: CheckedLimits) -> Bool {
+  motion.speed.abs() <= limits.max_speed and motion.acceleration.abs() <= limits.max_acceleration
+}
 
 // The largest slope and bend of a curve, in either direction.
 data Peaks { slope: Peak, bend: Peak }
@@ -18,8 +30,18 @@ type Peak = F64 where negligible <= it <= 1e37
 const negligible = 1e-30
 
 fn peaks_of(curve: Curve) -> Peaks {
+  claim curve.slopes_within(result.slope) and curve.bends_within(result.bend)
+
   var slope: Peak = negligible, bend: Peak = negligible
   for index in 0..curve.knots.size {
+    invariant every i in 0..index {
+      curve.piece(i).slope_controls().all(control => control.abs() <= slope)
+    }
+
+    invariant every i in 0..index {
+      curve.piece(i).bend_controls().all(control => control.abs() <= bend)
+    }
+
     piece = curve.piece(index)
     for control in piece.slope_controls() { slope = max(slope, control.abs()) }
     for control in piece.bend_controls() { bend = max(bend, control.abs()) }
@@ -34,6 +56,11 @@ const margin = 1.0 - 1e-9
 // The arm's speed grows with the shaft's, and its acceleration with the square of that.
 fn rpm_for(peaks: Peaks, limits: CheckedLimits) -> F64 {
   claim 0.0 < result <= max_magnitude
+  claim every pose: Pose, rpm: Rpm {
+    if pose.slope.abs() <= peaks.slope and pose.bend.abs() <= peaks.bend and rpm.abs() <= result {
+      keeps_to(motion_at(pose, rpm), limits)
+    }
+  }
 
   by_speed = limits.max_speed / peaks.slope
   by_acceleration = (limits.max_acceleration / peaks.bend).sqrt()

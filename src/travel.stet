@@ -10,8 +10,16 @@ import ./units { revolution }
 // its taught points it may do so by this many millimeters, and the arm is then held at that end.
 const rounding_allowance = 1e-9
 
+pub spec fn is_inside_travel(curve: Curve, limits: CheckedLimits) -> Bool {
+  curve.positions_within(limits.min_position - 1e-9, limits.max_position + 1e-9)
+}
+
 // Fails unless the curve that was fitted to the points stays inside the travel at every angle.
 pub fn check_travel(curve: Curve, points: [CheckedPoint], limits: CheckedLimits) fails Refusal {
+  claim succeeds
+    == (is_inside_travel(curve, limits)
+      and every point in points { limits.min_position <= point.position <= limits.max_position })
+
   if points.any(point => not limits.min_position <= point.position <= limits.max_position) {
     fail :overshoot(worst_overshoot(curve, limits))
   }
@@ -26,6 +34,11 @@ pub fn check_travel(curve: Curve, points: [CheckedPoint], limits: CheckedLimits)
 
 // Removes the rounding error that `check_travel` allows.
 pub fn held_inside(position: F64, limits: CheckedLimits) -> F64 {
+  proved require limits.min_position - 1e-9 <= position <= limits.max_position + 1e-9
+
+  claim limits.min_position <= result <= limits.max_position
+  claim (result - position).abs() <= 1e-6
+
   position.clamp(limits.min_position, limits.max_position)
 }
 
