@@ -7,7 +7,7 @@ import ./src/curve { Curve }
 import ./src/extremes { cut_at_extremes }
 import ./src/limits { CheckedLimits, Limits }
 import ./src/motion { Motion, Rpm, motion_at }
-import ./src/points { Point, in_shaft_order }
+import ./src/points { CheckedPoint, Point, in_shaft_order, stands_for }
 import ./src/refusal { Refusal }
 import ./src/speed { fastest_rpm, keeps_to }
 import ./src/spline
@@ -21,6 +21,11 @@ pub type Cam { profile: Profile? = none }
 type Profile { curve: Curve, limits: CheckedLimits, max_rpm: Rpm }
   claim is_inside_travel(@curve, @limits)
   claim @max_rpm == fastest_rpm(@curve, @limits)
+
+spec fn Profile.passes_through(self, point: CheckedPoint) -> Bool {
+  @curve.pose_at(point.angle).position == point.position
+    and @limits.min_position <= point.position <= @limits.max_position
+}
 
 // Why a cam can't say where the arm should be.
 pub type Fault =
@@ -52,6 +57,13 @@ export fn Cam.teach(edit self, points: [Point], limits: Limits) -> F64 fails Ref
 
   claim if succeeds { result > 0.0 and @max_rpm() == result }
 
+  // The arm goes exactly to each taught position.
+  claim if succeeds and @profile is some(profile) {
+    every point in points {
+      any kept: CheckedPoint { stands_for(kept, point) and profile.passes_through(kept) }
+    }
+  }
+
   checked_limits = limits.checked()
   ordered = in_shaft_order(points)
   curve = cut_at_extremes(spline.fit(ordered))
@@ -74,9 +86,12 @@ export fn Cam.follow(self, angle: F64, rpm: F64) -> Motion fails Fault {
     profile.limits.min_position <= result.position <= profile.limits.max_position
   }
 
-  // That isn't done by cutting the curve short.
+  // It's exactly on the curve wherever that's inside the travel, and elsewhere it's off by no more
+  // than a rounding error.
   claim if succeeds and @profile is some(profile) and wrap_angle(angle) is some(wrapped) {
-    (result.position - profile.curve.pose_at(wrapped).position).abs() <= 1e-6
+    position = profile.curve.pose_at(wrapped).position
+    is_inside = profile.limits.min_position <= position <= profile.limits.max_position
+    if is_inside { result.position == position } else { (result.position - position).abs() <= 1e-6 }
   }
 
   // Up to the recommended speed, in either direction, no other limit is broken.

@@ -21,6 +21,10 @@ pub fn Curve.piece(self, index: Size) -> Piece {
 }
 
 pub fn Curve.pose_at(self, angle: Angle) -> Pose {
+  claim every knot in @knots {
+    if knot.angle == angle { result == knot.pose }
+  }
+
   // A bound on every control value holds at every angle.
   claim every low: F64, high: F64 {
     if @positions_within(low, high) { low <= result.position <= high }
@@ -36,7 +40,35 @@ pub fn Curve.pose_at(self, angle: Angle) -> Pose {
 
   unwrapped = if angle < @knots[0].angle { angle + revolution } else { angle }
   passed = @knots.partition_point(knot => knot.angle <= unwrapped)
+  proof knots_rise(@knots)
   @piece(passed - 1).pose_at(unwrapped)
+}
+
+proof fn knots_rise(knots: [Knot]) {
+  require every i in 1..knots.size { knots[i - 1].angle < knots[i].angle }
+
+  claim every j in 0..knots.size {
+    every i in 0..j { knots[i].angle < knots[j].angle }
+  }
+
+  if knots.size > 1 { knots_rise(knots[..knots.size - 1]) }
+}
+
+// There's no jolt. Each piece ends where the next one starts, with the same position, slope and
+// bend, and so does the last piece of a revolution.
+pub proof fn pieces_join(curve: Curve, index: Size) {
+  require index < curve.knots.size
+
+  spec is_last = index == curve.knots.size - 1
+  spec before = curve.piece(index)
+  spec after = curve.piece(if is_last { 0 } else { index + 1 })
+
+  claim before.end.angle == after.start.angle + (if is_last { 360.0 } else { 0.0 })
+  claim before.pose_at(before.end.angle) == after.pose_at(after.start.angle)
+}
+
+pub spec fn Curve.has_knot_at(self, angle: F64, position: F64) -> Bool {
+  @knots.any(knot => knot.angle == angle and knot.pose.position == position)
 }
 
 pub spec fn Curve.positions_within(self, low: F64, high: F64) -> Bool {

@@ -9,8 +9,11 @@ import ./piece { Knot, Piece }
 
 // Returns the same curve, with a knot at each of its extremes.
 pub fn cut_at_extremes(curve: Curve) -> Curve {
+  claim every knot in curve.knots { result.knots.has(knot) }
+
   var knots = List<Knot>()
   for index in 0..curve.knots.size {
+    invariant every i in 0..index { knots.has(curve.knots[i]) }
     invariant (index == 0) == knots.is_empty()
     invariant every i in 1..knots.size { knots[i - 1].angle < knots[i].angle }
     invariant if index > 0 { knots[0].angle == curve.knots[0].angle }
@@ -21,6 +24,7 @@ pub fn cut_at_extremes(curve: Curve) -> Curve {
     piece = curve.piece(index)
     knots.push(piece.start)
     for angle in turning_angles(piece) {
+      invariant every i in 0..index + 1 { knots.has(curve.knots[i]) }
       invariant not knots.is_empty() and knots[0].angle == curve.knots[0].angle
       invariant every i in 1..knots.size { knots[i - 1].angle < knots[i].angle }
       invariant piece.start.angle <= knots[knots.size - 1].angle < piece.end.angle

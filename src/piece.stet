@@ -64,6 +64,8 @@ pub fn Piece.pose_at(self, angle: F64) -> Pose {
   claim is_among(result.position, @position_controls())
   claim is_among(result.slope, @slope_controls())
   claim is_among(result.bend, @bend_controls())
+  claim if angle == @start.angle { result == @start.pose }
+  claim if angle == @end.angle { result == @end.pose }
 
   t = fraction(@start.angle, @end.angle, angle)
   Pose {
@@ -77,6 +79,8 @@ fn fraction(start: Unwrapped, end: Unwrapped, angle: F64) -> F64 {
   require start < end, start <= angle <= end
 
   claim 0.0 <= result <= 1.0
+  claim if angle == start { result == 0.0 }
+  claim if angle == end { result == 1.0 }
 
   (angle - start) / (end - start)
 }

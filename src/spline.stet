@@ -14,12 +14,16 @@ pub fn fit(points: [CheckedPoint]) -> Curve {
   require not points.is_empty()
   proved require is_rising(points)
 
+  claim every point in points { result.has_knot_at(point.angle, point.position) }
+
   chords = List.filled_by(points.size, i => chord_from(points, i))
   bends = solve_bends(chords)
 
   var knots = List<Knot>()
   for i, point in points {
-    invariant knots.size == i and every k in 0..i { knots[k].angle == points[k].angle }
+    invariant knots.size == i and every k in 0..i {
+      knots[k].angle == points[k].angle and knots[k].pose.position == points[k].position
+    }
 
     slope = chords[i].slope - chords[i].width * (2.0 * bends[i] + bends[i + 1]) / 6.0
     pose = Pose { position: point.position, slope, bend: bends[i] }

@@ -37,6 +37,7 @@ pub fn held_inside(position: F64, limits: CheckedLimits) -> F64 {
   proved require limits.min_position - 1e-9 <= position <= limits.max_position + 1e-9
 
   claim limits.min_position <= result <= limits.max_position
+  claim if limits.min_position <= position <= limits.max_position { result == position }
   claim (result - position).abs() <= 1e-6
 
   position.clamp(limits.min_position, limits.max_position)
