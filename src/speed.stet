@@ -38,6 +38,7 @@ fn peaks_of(curve: Curve) -> Peaks {
       curve.piece(i).slope_controls().all(control => control.abs() <= slope)
     }
 
+    // The same goes for the bends of the pieces so far.
     invariant every i in 0..index {
       curve.piece(i).bend_controls().all(control => control.abs() <= bend)
     }

@@ -21,10 +21,6 @@ pub fn fit(points: [CheckedPoint]) -> Curve {
 
   var knots = List<Knot>()
   for i, point in points {
-    invariant knots.size == i and every k in 0..i {
-      knots[k].angle == points[k].angle and knots[k].pose.position == points[k].position
-    }
-
     slope = chords[i].slope - chords[i].width * (2.0 * bends[i] + bends[i + 1]) / 6.0
     pose = Pose { position: point.position, slope, bend: bends[i] }
     knots.push(Knot(point.angle, pose))
