@@ -215,3 +215,13 @@ test "awkward points are either refused or followed safely" (picks: List<(u8, u8
     expect cam.follow(angle, 1e9).acceleration.is_finite()
   }
 }
+
+test "the steepest curve that can be taught is refused, and doesn't overflow" {
+  zigzag = List.filled_by(each(2, 3, 4, 50), i => Point {
+    angle: F64(i) * 1.0001e-9,
+    position: if i % 2 == 0 { 1e9 } else { -1e9 },
+  })
+
+  overshoot = overshoot_of(zigzag, travel(-1e9, 1e9)) else panic("it's refused")
+  expect 0.0 <= overshoot.angle < 360.0 and 1e9 < overshoot.position.abs() < 1e34
+}

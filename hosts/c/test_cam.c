@@ -81,6 +81,42 @@ static void test_the_recommended_speed(cam_Cam *cam) {
   EXPECT(follow(cam, 90, rpm).speed <= arm.max_speed);
 }
 
+// Measures the arm's speed and acceleration from its positions alone, as an encoder on it would,
+// from half a revolution before the join to half a revolution after.
+static void test_the_measured_motion(cam_Cam *cam) {
+  const cam_Point uneven[] = {{20, 30}, {95, 70}, {130, 60}, {250, 75}, {340, 15}};
+  double rpm = teach(cam, uneven, 5), tick = 1e-4;
+
+  for (int direction = -1; direction <= 1; direction += 2) {
+    double step = direction * rpm * 6 * tick;
+    for (double angle = -180 * direction; fabs(angle) <= 180; angle += step) {
+      cam_Motion now = follow(cam, angle, direction * rpm);
+      double before = follow(cam, angle - step, direction * rpm).position;
+      double after = follow(cam, angle + step, direction * rpm).position;
+      double speed = (after - before) / (2 * tick);
+      double acceleration = (after - 2 * now.position + before) / (tick * tick);
+
+      EXPECT(fabs(speed - now.speed) < 0.001 && fabs(acceleration - now.acceleration) < 1);
+      EXPECT(fabs(speed) <= arm.max_speed && fabs(acceleration) <= arm.max_acceleration);
+    }
+  }
+}
+
+static void test_a_million_points(cam_Cam *cam) {
+  enum { COUNT = 1000000 };
+  cam_Point *points = malloc(COUNT * sizeof *points);
+  EXPECT(points);
+  for (int i = 0; i < COUNT; i++) {
+    double angle = -360.0 * i / COUNT;
+    points[i] = (cam_Point){.angle = angle, .position = 45 + 40 * sin(angle * M_PI / 180)};
+  }
+
+  // The wave's top speed is 40 mm for each radian.
+  EXPECT(is_near(teach(cam, points, COUNT), arm.max_speed / 40 * 60 / (2 * M_PI)));
+  for (int i = 0; i < COUNT; i++) EXPECT(follow(cam, points[i].angle, 1).position == points[i].position);
+  free(points);
+}
+
 static void run(void (*test)(cam_Cam *)) {
   cam_Cam cam;
   cam_Cam_new(&cam);
@@ -93,5 +129,7 @@ int main(void) {
   run(test_the_points_are_copied);
   run(test_refusals);
   run(test_the_recommended_speed);
+  run(test_the_measured_motion);
+  run(test_a_million_points);
   puts("The C tests passed.");
 }
