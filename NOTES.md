@@ -10,3 +10,14 @@
 4. A refused curve changes nothing, so the machine carries on with the previous one.
 5. At the recommended speed or slower, in either direction, the arm keeps to its speed and acceleration limits. The recommendation isn't needlessly slow.
 6. No number that the firmware passes crashes it, and the control loop's call never allocates memory.
+
+## Other rules
+- Points may come in any order, and angles may be negative or past 360. One point is enough, and holds the arm still.
+- Angles less than a billionth of a degree apart count as one, as 0 and 360 do. Their positions have to be equal, or the curve is refused.
+- Each curve comes with its own limits, which stay in use with it if a later curve is refused.
+- The offending angle is where the curve goes furthest outside the travel, from 0 up to 360. It comes with the position there.
+- A curve may touch the ends of the travel. Between taught points, an overshoot of up to a billionth of a millimeter counts as rounding, and the arm is held at the end. A taught point gets no such allowance.
+- The spline swings past points where the arm dwells, so a dwell at the very end of the travel is usually refused. Teach it a little inside.
+- The recommended speed is a billionth below the exact one. For an arm that never moves, it's 1e9 rpm.
+- Positions, limits and shaft speeds beyond ±1e9 are refused, and so are speed and acceleration limits below 1e-9, and any number that isn't finite.
+- Until a curve has been accepted, `follow` fails and there's no recommended speed.
