@@ -42,6 +42,17 @@ test "running backward reverses only the speed" {
   expect taught(stroke).follow(45.0, -30.0).is_near(expected, 1e-9)
 }
 
+test "a running total of the shaft's angle gives the same motion on every revolution" {
+  turned = 360.0 * each(28.0, 1e3, 1e6, 1e9, 1e12) * each(1.0, -1.0)
+  cam = taught(stroke)
+  for angle in [0.0, 45.25, 180.0, 359.75] {
+    expect cam.follow(turned + angle, 30.0) == cam.follow(angle, 30.0)
+  }
+
+  later = taught(points([(turned, 0.0), (turned + 180.0, 90.0)]))
+  expect later.follow(45.0, 30.0) == cam.follow(45.0, 30.0)
+}
+
 test "the arm is exactly at each taught point" (sketch: Sketch, rpm: i8) {
   cam = taught(points_of(sketch))
   for point in points_of(sketch) {

@@ -11,7 +11,13 @@ pub type Angle = F64 where 0.0 <= it < revolution
 pub type Millimeters = F64 where -max_magnitude <= it <= max_magnitude
 
 // Returns the same place on the shaft within one revolution, or none if `degrees` isn't finite.
-pub fn wrap_angle(degrees: F64) -> Angle? { Angle.of(degrees.floor_mod(revolution)) }
+pub fn wrap_angle(degrees: F64) -> Angle? {
+  // The other claims rely on this function. The prover can't look inside `floor_mod`, so the tests
+  // compare that with exact arithmetic.
+  claim identical(result, Angle.of(degrees.floor_mod(360.0)))
+
+  Angle.of(degrees.floor_mod(revolution))
+}
 
 expect wrap_angle(360.0) == 0.0 and wrap_angle(725.0) == 5.0
 expect wrap_angle(-90.0) == 270.0 and wrap_angle(-1e-300) == 0.0

@@ -50,6 +50,16 @@ static void test_following(cam_Cam *cam) {
   EXPECT(fails_with(cam_Cam_follow(cam, 45, INFINITY), cam_Fault_bad_rpm));
 }
 
+// C's fmod is exact, so it says where an angle of any size is on the shaft.
+static void test_a_running_total(cam_Cam *cam) {
+  teach(cam, stroke, 2);
+  for (double total = 361; isfinite(total); total *= -1.37) {
+    double angle = fmod(total, 360);
+    cam_Motion motion = follow(cam, total, 30), expected = follow(cam, angle < 0 ? angle + 360 : angle, 30);
+    EXPECT(motion.position == expected.position && motion.speed == expected.speed);
+  }
+}
+
 static void test_the_points_are_copied(cam_Cam *cam) {
   cam_Point points[] = {stroke[0], stroke[1]};
   teach(cam, points, 2);
@@ -126,6 +136,7 @@ static void run(void (*test)(cam_Cam *)) {
 
 int main(void) {
   run(test_following);
+  run(test_a_running_total);
   run(test_the_points_are_copied);
   run(test_refusals);
   run(test_the_recommended_speed);
