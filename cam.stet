@@ -94,6 +94,16 @@ export fn Cam.follow(self, angle: F64, rpm: F64) -> Motion fails Fault {
     if is_inside { result.position == position } else { (result.position - position).abs() <= 1e-6 }
   }
 
+  // Its speed and acceleration are the curve's slope and bend there, in seconds. One rpm is 360
+  // degrees in 60 seconds.
+  claim if succeeds and @profile is some(profile) and wrap_angle(angle) is some(wrapped) {
+    (pose, degrees_per_second) = (profile.curve.pose_at(wrapped), 6.0 * rpm)
+    result.speed == pose.slope * degrees_per_second
+      and result.acceleration == pose.bend * degrees_per_second * degrees_per_second
+  }
+
+  claim if succeeds { result.speed.is_finite() and result.acceleration.is_finite() }
+
   // Up to the recommended speed, in either direction, no other limit is broken.
   claim if succeeds and @profile is some(profile) and rpm.abs() <= profile.max_rpm {
     result.speed.abs() <= profile.limits.max_speed

@@ -25,6 +25,14 @@ pub fn Curve.pose_at(self, angle: Angle) -> Pose {
     if knot.angle == angle { result == knot.pose }
   }
 
+  // It comes from the piece that the angle is in. Before the first knot, that's a revolution later.
+  claim every i in 0..@knots.size {
+    (piece, unwrapped) = (@piece(i), if angle < @knots[0].angle { angle + 360.0 } else { angle })
+    if piece.covers(unwrapped) { identical(result, piece.pose_at(unwrapped)) }
+  }
+
+  claim result.slope.abs() <= 1e37 and result.bend.abs() <= 1e37
+
   // A bound on every control value holds at every angle.
   claim every low: F64, high: F64 {
     if @positions_within(low, high) { low <= result.position <= high }

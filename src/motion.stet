@@ -13,6 +13,10 @@ pub const degrees_per_second_per_rpm = 6.0
 pub data Motion { position: F64, speed: F64, acceleration: F64 }
 
 pub fn motion_at(pose: Pose, rpm: Rpm) -> Motion {
+  claim if pose.slope.abs() <= 1e37 and pose.bend.abs() <= 1e37 {
+    result.speed.abs() <= 1e57 and result.acceleration.abs() <= 1e57
+  }
+
   rate = degrees_per_second_per_rpm * rpm
   Motion {
     position: pose.position,

@@ -37,6 +37,8 @@ pub fn Piece.width(self) -> F64 {
   @end.angle - @start.angle
 }
 
+pub spec fn Piece.covers(self, angle: F64) -> Bool { @start.angle <= angle < @end.angle }
+
 pub fn Piece.position_controls(self) -> [Control; 4] {
   (start, end, third) = (@start.pose, @end.pose, @width() / 3.0)
   [
