@@ -55,7 +55,7 @@ export fn Cam.teach(edit self, points: [Point], limits: Limits) -> F64 fails Ref
       and profile.max_rpm == result
   }
 
-  claim if succeeds { result > 0.0 and @max_rpm() == result }
+  claim if succeeds { limits.is_valid() and result > 0.0 and @max_rpm() == result }
 
   // The arm goes exactly to each taught position.
   claim if succeeds and @profile is some(profile) {

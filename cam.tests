@@ -170,6 +170,15 @@ test "the speed is set by whichever limit is reached first" {
   expect recommended(taught(stroke, by_acceleration)).is_near(90.0, 1e-6)
 }
 
+test "the recommended speed is a billionth below the exact one" {
+  (limits, exact) = each(
+    (Limits { ..roomy, max_speed: 270.0, max_acceleration: 1e6 }, 60.0),
+    (Limits { ..roomy, max_speed: 1e6, max_acceleration: 4860.0 }, 90.0),
+  )
+
+  expect (recommended(taught(stroke, limits)) / exact).is_near(1.0 - 1e-9, 1e-14)
+}
+
 test "teaching returns the recommended speed" {
   var cam = Cam()
   expect cam.max_rpm() is none
@@ -178,7 +187,10 @@ test "teaching returns the recommended speed" {
 }
 
 test "an arm that never moves can follow any speed" {
-  cam = taught(points([(10.0, 5.0), (20.0, 5.0), (300.0, 5.0)]), travel(5.0, 5.0))
+  limits =
+    each(travel(5.0, 5.0), Limits { ..travel(5.0, 5.0), max_speed: 1e-9, max_acceleration: 1e-9 })
+
+  cam = taught(points([(10.0, 5.0), (20.0, 5.0), (300.0, 5.0)]), limits)
   expect cam.max_rpm() == 1e9
   expect cam.follow(15.0, 1e9) == Motion { position: 5.0, speed: 0.0, acceleration: 0.0 }
 }
@@ -200,6 +212,32 @@ test "an impossible speed or acceleration limit is refused" {
   bad = each(0.0, -1.0, 1e-10, 2e9, F64.nan(), F64.infinity())
   expect taught(stroke, Limits { ..roomy, max_speed: bad }) fails :bad_max_speed
   expect taught(stroke, Limits { ..roomy, max_acceleration: bad }) fails :bad_max_acceleration
+}
+
+// Returns the next number that's further from zero.
+fn just_beyond(x: F64) -> F64 { x.nextafter(2.0 * x) }
+
+test "a speed or acceleration limit may be from 1e-9 to 1e9, and no further" {
+  (edge, outside) = each((1e-9, 1e-9.nextafter(0.0)), (1e9, just_beyond(1e9)))
+  expect taught(stroke, Limits { ..roomy, max_speed: edge, max_acceleration: edge }) succeeds
+  expect taught(stroke, Limits { ..roomy, max_speed: outside }) fails :bad_max_speed
+  expect taught(stroke, Limits { ..roomy, max_acceleration: outside }) fails :bad_max_acceleration
+}
+
+test "a position, an end of the travel and a shaft speed may reach ±1e9, and no further" {
+  (edge, widest) = (each(1e9, -1e9), travel(-1e9, 1e9))
+  cam = taught(points([(0.0, edge)]), widest)
+  expect cam.follow(0.0, edge).position == edge
+  expect cam.follow(0.0, just_beyond(edge)) fails :bad_rpm
+  expect taught(points([(0.0, just_beyond(edge))]), widest) fails :bad_point(0)
+  expect taught(stroke, travel(just_beyond(-1e9), 1e9)) fails :bad_travel
+  expect taught(stroke, travel(-1e9, just_beyond(1e9))) fails :bad_travel
+}
+
+test "between taught points, the allowance for rounding is a billionth of a millimeter" {
+  high = 112.5 - 0.99e-9
+  expect taught(bulge(0.0), travel(0.0, high)).follow(180.0, 1.0).position == high
+  expect overshoot_of(bulge(0.0), travel(0.0, 112.5 - 1.01e-9)) is not none
 }
 
 // Points that are as close together and as far apart as they can be, and some that are worse.

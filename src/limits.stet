@@ -24,7 +24,20 @@ pub data CheckedLimits {
   max_acceleration: RateLimit,
 } where min_position <= max_position
 
+// The ranges in NOTES.md. They're written out, so that a change to the types above can't move them.
+pub spec fn Limits.is_valid(self) -> Bool {
+  @has_valid_travel() and is_valid_rate(@max_speed) and is_valid_rate(@max_acceleration)
+}
+
+spec fn Limits.has_valid_travel(self) -> Bool { -1e9 <= @min_position <= @max_position <= 1e9 }
+spec fn is_valid_rate(limit: F64) -> Bool { 1e-9 <= limit <= 1e9 }
+
 pub fn Limits.checked(self) -> CheckedLimits fails Refusal {
+  claim succeeds == @is_valid()
+  claim if fails :bad_travel { not @has_valid_travel() }
+  claim if fails :bad_max_speed { not is_valid_rate(@max_speed) }
+  claim if fails :bad_max_acceleration { not is_valid_rate(@max_acceleration) }
+
   min_position = Millimeters.of(@min_position) else fail :bad_travel
   max_position = Millimeters.of(@max_position) else fail :bad_travel
   if min_position > max_position { fail :bad_travel }

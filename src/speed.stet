@@ -13,7 +13,25 @@ pub fn fastest_rpm(curve: Curve, limits: CheckedLimits) -> Rpm {
     if rpm.abs() <= result { keeps_to(motion_at(curve.pose_at(angle), rpm), limits) }
   }
 
+  // It isn't needlessly slow. Unless it's the top speed of all, it takes one of the curve's control
+  // values to within about a billionth of a limit.
+  claim result == 1e9
+    or (any i in 0..curve.knots.size {
+      curve.piece(i).slope_controls().any(slope => nears_speed_limit(slope, result, limits))
+    })
+    or (any i in 0..curve.knots.size {
+      curve.piece(i).bend_controls().any(bend => nears_acceleration_limit(bend, result, limits))
+    })
+
   rpm_for(peaks_of(curve), limits)
+}
+
+spec fn nears_speed_limit(slope: F64, rpm: F64, limits: CheckedLimits) -> Bool {
+  slope.abs() * 6.0 * rpm >= (1.0 - 1.001e-9) * limits.max_speed
+}
+
+spec fn nears_acceleration_limit(bend: F64, rpm: F64, limits: CheckedLimits) -> Bool {
+  bend.abs() * 36.0 * rpm * rpm >= (1.0 - 2.002e-9) * limits.max_acceleration
 }
 
 pub spec fn keeps_to(motion: Motion, limits: CheckedLimits) -> Bool {
@@ -31,6 +49,13 @@ const negligible = 1e-30
 
 fn peaks_of(curve: Curve) -> Peaks {
   claim curve.slopes_within(result.slope) and curve.bends_within(result.bend)
+  claim result.slope == negligible or any i in 0..curve.knots.size {
+    curve.piece(i).slope_controls().any(control => control.abs() == result.slope)
+  }
+
+  claim result.bend == negligible or any i in 0..curve.knots.size {
+    curve.piece(i).bend_controls().any(control => control.abs() == result.bend)
+  }
 
   var slope: Peak = negligible, bend: Peak = negligible
   for index in 0..curve.knots.size {
@@ -41,6 +66,14 @@ fn peaks_of(curve: Curve) -> Peaks {
     // The same goes for the bends of the pieces so far.
     invariant every i in 0..index {
       curve.piece(i).bend_controls().all(control => control.abs() <= bend)
+    }
+
+    invariant slope == negligible or any i in 0..index {
+      curve.piece(i).slope_controls().any(control => control.abs() == slope)
+    }
+
+    invariant bend == negligible or any i in 0..index {
+      curve.piece(i).bend_controls().any(control => control.abs() == bend)
     }
 
     piece = curve.piece(index)
@@ -62,6 +95,10 @@ fn rpm_for(peaks: Peaks, limits: CheckedLimits) -> F64 {
       keeps_to(motion_at(pose, rpm), limits)
     }
   }
+
+  claim result == 1e9
+    or (peaks.slope > negligible and nears_speed_limit(peaks.slope, result, limits))
+    or (peaks.bend > negligible and nears_acceleration_limit(peaks.bend, result, limits))
 
   by_speed = limits.max_speed / peaks.slope
   by_acceleration = (limits.max_acceleration / peaks.bend).sqrt()
