@@ -7,7 +7,7 @@ import ./src/curve { Curve }
 import ./src/extremes { cut_at_extremes }
 import ./src/limits { CheckedLimits, Limits }
 import ./src/motion { Motion, Rpm, motion_at }
-import ./src/points { CheckedPoint, Point, in_shaft_order, stands_for }
+import ./src/points { CheckedPoint, Point, are_valid, in_shaft_order, stands_for }
 import ./src/refusal { Refusal }
 import ./src/speed { fastest_rpm, keeps_to }
 import ./src/spline
@@ -55,7 +55,8 @@ export fn Cam.teach(edit self, points: [Point], limits: Limits) -> F64 fails Ref
       and profile.max_rpm == result
   }
 
-  claim if succeeds { limits.is_valid() and result > 0.0 and @max_rpm() == result }
+  claim if succeeds { result > 0.0 and @max_rpm() == result }
+  claim if succeeds { limits.is_valid() and are_valid(points) }
 
   // The arm goes exactly to each taught position.
   claim if succeeds and @profile is some(profile) {

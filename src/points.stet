@@ -13,8 +13,34 @@ pub data CheckedPoint { angle: Angle, position: Millimeters }
 // rounding error once they're wrapped, would force the arm to stop between them.
 const min_gap = 1e-9
 
-pub spec fn is_rising(points: [CheckedPoint]) -> Bool {
-  every i in 1..points.size { points[i - 1].angle < points[i].angle }
+// Returns true if the points rise by at least 1e-9 degrees each, all the way round to the first.
+pub spec fn is_spaced(points: [CheckedPoint]) -> Bool {
+  not points.is_empty()
+    and (every i in 1..points.size {
+      points[i - 1].angle < points[i].angle and points[i].angle - points[i - 1].angle >= 1e-9
+    })
+    and points[0].angle + 360.0 - points[points.size - 1].angle >= 1e-9
+}
+
+// Returns true if the shaft turns forward by less than 1e-9 degrees from one angle to the other.
+spec fn is_just_before(from: F64, to: F64) -> Bool {
+  if from <= to { to - from < 1e-9 } else { to + 360.0 - from < 1e-9 }
+}
+
+spec fn Point.is_valid(self) -> Bool { wrap_angle(@angle) is not none and -1e9 <= @position <= 1e9 }
+
+spec fn conflict(a: Point, b: Point) -> Bool {
+  wrap_angle(a.angle) is some(from)
+    and wrap_angle(b.angle) is some(to)
+    and is_just_before(from, to)
+    and a.position != b.position
+}
+
+// Returns true if there's a point, all of them are in range, and no angle has two positions.
+pub spec fn are_valid(taught: [Point]) -> Bool {
+  not taught.is_empty() and (every point in taught { point.is_valid() }) and not any a in taught {
+    any b in taught { conflict(a, b) }
+  }
 }
 
 // Returns true if `kept` has the taught position, within 1e-9 degrees of the taught angle.
@@ -29,10 +55,14 @@ spec fn is_repeat(kept: CheckedPoint, angle: F64, position: F64) -> Bool {
 
 // Returns one point for each taught angle, in rising order.
 pub fn in_shaft_order(taught: [Point]) -> List<CheckedPoint> fails Refusal {
-  claim if succeeds { not result.is_empty() and is_rising(result) }
+  claim succeeds == are_valid(taught)
+  claim if fails :bad_point(index) { index < taught.size and not taught[index].is_valid() }
+  claim if succeeds { is_spaced(result) }
   claim if succeeds {
     every point in taught { result.any(kept => stands_for(kept, point)) }
   }
+
+  if taught.is_empty() { fail :no_points }
 
   var points = List<CheckedPoint>()
   for index, point in taught {
@@ -47,22 +77,100 @@ pub fn in_shaft_order(taught: [Point]) -> List<CheckedPoint> fails Refusal {
   }
 
   points.sort_by(point => point.angle)
+  check_repeats(points)
   without_repeats(points)
 }
 
-fn without_repeats(points: [CheckedPoint]) -> List<CheckedPoint> fails Refusal {
-  proved require every j in 0..points.size {
+spec fn is_sorted(points: [CheckedPoint]) -> Bool {
+  every j in 0..points.size {
     every i in 0..j { points[i].angle <= points[j].angle }
   }
+}
 
-  claim if succeeds { not result.is_empty() and is_rising(result) }
-  claim if succeeds {
-    every point in points {
-      result.any(kept => is_repeat(kept, point.angle, point.position))
+spec fn has_conflict(points: [CheckedPoint]) -> Bool {
+  any a in points {
+    any b in points {
+      is_just_before(a.angle, b.angle) and a.position != b.position
     }
   }
+}
 
-  first = points.first() else fail :no_points
+// Fails if two points at one angle have different positions. A point can be near two others that
+// aren't near each other, so this has to see all of them, before any repeat is dropped.
+fn check_repeats(points: [CheckedPoint]) fails Refusal {
+  require not points.is_empty()
+  proved require is_sorted(points)
+
+  claim fails == has_conflict(points)
+  claim if fails { fails :conflicting_points(_) }
+
+  (first, last) = (points[0], points[points.size - 1])
+  for index, point in points {
+    invariant every j in 0..index {
+      every i in 0..j {
+        if points[j].angle - points[i].angle < 1e-9 { points[i].position == points[j].position }
+      }
+    }
+
+    invariant every i in 0..index {
+      if first.angle + 360.0 - points[i].angle < 1e-9 { points[i].position == first.position }
+    }
+
+    invariant every i in 0..index {
+      if points[i].angle + 360.0 - last.angle < 1e-9 { points[i].position == last.position }
+    }
+
+    previous = points[max(index - 1, 0)]
+    prove every i in 0..index {
+      if point.angle - points[i].angle < 1e-9 {
+        point.angle - previous.angle < 1e-9 and points[i].position == previous.position
+      }
+    } by {
+      gaps_nest(points[i].angle, previous.angle, point.angle)
+    }
+
+    if point.angle - previous.angle < min_gap { check_same_position(previous, point) }
+    if first.angle + revolution - point.angle < min_gap { check_same_position(first, point) }
+    if point.angle + revolution - last.angle < min_gap { check_same_position(point, last) }
+  }
+
+  prove every a in points {
+    every b in points {
+      if a.angle + 360.0 - b.angle < 1e-9 { a.position == b.position }
+    }
+  } by {
+    gaps_nest_across_zero(first.angle, a.angle, b.angle, last.angle)
+  }
+}
+
+proof fn gaps_nest(a: Angle, b: Angle, c: Angle) {
+  require a <= b <= c
+
+  claim b - a <= c - a and c - b <= c - a
+}
+
+proof fn gaps_nest_across_zero(first: Angle, a: Angle, b: Angle, last: Angle) {
+  require first <= a, b <= last
+
+  claim if a + 360.0 - b < 1e-9 {
+    first + 360.0 - b < 1e-9 and a + 360.0 - last < 1e-9 and first + 360.0 - last < 1e-9
+  }
+}
+
+fn check_same_position(point: CheckedPoint, repeat: CheckedPoint) fails Refusal {
+  if repeat.position != point.position { fail :conflicting_points(point.angle) }
+}
+
+fn without_repeats(points: [CheckedPoint]) -> List<CheckedPoint> {
+  require not points.is_empty()
+  proved require is_sorted(points) and not has_conflict(points)
+
+  claim is_spaced(result)
+  claim every point in points {
+    result.any(kept => is_repeat(kept, point.angle, point.position))
+  }
+
+  first = points[0]
   var distinct: List<CheckedPoint> = [first]
   for index, point in points {
     invariant every i in 0..index {
@@ -70,23 +178,24 @@ fn without_repeats(points: [CheckedPoint]) -> List<CheckedPoint> fails Refusal {
     }
 
     invariant every j in index..points.size { distinct[distinct.size - 1].angle <= points[j].angle }
+    invariant any kept in points { identical(kept, distinct[distinct.size - 1]) }
     invariant identical(distinct.first(), some(first))
-    invariant not distinct.is_empty() and is_rising(distinct)
+    invariant is_spaced(distinct)
 
     previous = distinct[distinct.size - 1]
-    if point.angle - previous.angle < min_gap {
-      check_same_position(previous, point)
-    } else if first.angle + revolution - point.angle < min_gap {
-      check_same_position(first, point)
-    } else {
-      prove previous.angle < point.angle
+    prove if point.angle - previous.angle < 1e-9 {
+      is_repeat(previous, point.angle, point.position)
+    }
+
+    prove if first.angle + 360.0 - point.angle < 1e-9 {
+      is_repeat(first, point.angle, point.position)
+    }
+
+    if point.angle - previous.angle >= min_gap
+        and first.angle + revolution - point.angle >= min_gap {
       distinct.push(point)
     }
   }
 
   distinct
-}
-
-fn check_same_position(kept: CheckedPoint, repeat: CheckedPoint) fails Refusal {
-  if repeat.position != kept.position { fail :conflicting_points(kept.angle) }
 }

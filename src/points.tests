@@ -29,6 +29,19 @@ test "points that are close but distinct are all kept" {
   expect ordered([(0.0, 1.0), (2e-9, 2.0), (-2e-9, 3.0)]).size == 3
 }
 
+test "angles count as one up to a billionth of a degree apart, and no further" {
+  from = each(0.0, 90.0, -0.5e-9)
+  expect ordered([(from, 1.0), (from + 0.999e-9, 1.0)]).size == 1
+  expect ordered([(from, 1.0), (from + 0.999e-9, 2.0)]) fails :conflicting_points(_)
+  expect ordered([(from, 1.0), (from + 1.001e-9, each(1.0, 2.0))]).size == 2
+}
+
+test "a conflict with a point that is itself a repeat is refused" {
+  (from, step) = (each(90.0, 0.0, 0.3e-9, -0.3e-9, 0.9e-9, -0.9e-9), each(0.6e-9, -0.6e-9))
+  chain = [(from, 1.0), (from + step, 1.0), (from + 2.0 * step, 2.0)]
+  expect ordered(chain) fails :conflicting_points(_)
+}
+
 test "a missing or impossible point is refused" {
   expect ordered([]) fails :no_points
 

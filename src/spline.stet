@@ -3,7 +3,7 @@
 
 import ./curve { Curve }
 import ./piece { Knot, Pose }
-import ./points { CheckedPoint, is_rising }
+import ./points { CheckedPoint, is_spaced }
 import ./units { revolution }
 
 // The straight line from one point to the next.
@@ -12,7 +12,7 @@ data Chord { width: F64, slope: F64 }
 // Returns the spline through points that are in shaft order.
 pub fn fit(points: [CheckedPoint]) -> Curve {
   require not points.is_empty()
-  proved require is_rising(points)
+  proved require is_spaced(points)
 
   claim every point in points { result.has_knot_at(point.angle, point.position) }
 
