@@ -7,11 +7,11 @@ import ./src/curve { Curve }
 import ./src/extremes { cut_at_extremes }
 import ./src/limits { CheckedLimits, Limits }
 import ./src/motion { Motion, Rpm, motion_at }
-import ./src/points { CheckedPoint, Point, are_valid, in_shaft_order, stands_for }
+import ./src/points { CheckedPoint, Point, are_valid, in_shaft_order, is_spaced, stands_for }
 import ./src/refusal { Refusal }
 import ./src/speed { fastest_rpm, keeps_to }
 import ./src/spline
-import ./src/travel { check_travel, held_inside, is_inside_travel }
+import ./src/travel { check_travel, held_inside, is_inside_travel, is_overshoot_of }
 import ./src/units { wrap_angle }
 
 // The curve that the arm follows, once one has been accepted.
@@ -65,14 +65,28 @@ export fn Cam.teach(edit self, points: [Point], limits: Limits) -> F64 fails Ref
     }
   }
 
+  // Good points and limits are only refused for an overshoot, which is a place on their curve.
+  claim if fails and limits.is_valid() and are_valid(points) { fails :overshoot(_) }
+  claim if fails :overshoot(overshoot) {
+    checked = limits.checked()
+    is_overshoot_of(overshoot, curve_through(in_shaft_order(points), checked), checked)
+  }
+
   checked_limits = limits.checked()
   ordered = in_shaft_order(points)
-  curve = cut_at_extremes(spline.fit(ordered))
+  curve = curve_through(ordered, checked_limits)
   check_travel(curve, ordered, checked_limits)
 
   max_rpm = fastest_rpm(curve, checked_limits)
   @profile = Profile { curve, limits: checked_limits, max_rpm }
   max_rpm
+}
+
+fn curve_through(points: [CheckedPoint], limits: CheckedLimits) -> Curve {
+  require not points.is_empty()
+  proved require is_spaced(points)
+
+  cut_at_extremes(spline.fit(points), limits)
 }
 
 // Returns the recommended shaft speed, which is the fastest that the arm can follow, forward or

@@ -116,6 +116,13 @@ test "a curve may use all of the travel" {
   expect overshoot_of(bulge(turned_by), travel(0.0, 112.5)) is none
 }
 
+test "so may one on a travel that's too long for the allowance to cover its rounding" {
+  (turned_by, top) = (F64(each(0..40)) / 4.0, each(1e8, 1e9))
+  wave = [0.0, 0.439 * top, top, 0.439 * top]
+  touching = List.filled_by(4, i => Point { angle: turned_by + 90.0 * F64(i), position: wave[i] })
+  expect overshoot_of(touching, travel(0.0, top)) is none
+}
+
 test "a curve is refused just when the model leaves the travel" (sketch: Sketch) {
   sketched = points_of(sketch)
   model = Model(sketched)

@@ -52,7 +52,7 @@ pub fn Curve.pose_at(self, angle: Angle) -> Pose {
   @piece(passed - 1).pose_at(unwrapped)
 }
 
-proof fn knots_rise(knots: [Knot]) {
+pub proof fn knots_rise(knots: [Knot]) {
   require every i in 1..knots.size { knots[i - 1].angle < knots[i].angle }
 
   claim every j in 0..knots.size {
@@ -79,10 +79,15 @@ pub spec fn Curve.has_knot_at(self, angle: F64, position: F64) -> Bool {
   @knots.any(knot => knot.angle == angle and knot.pose.position == position)
 }
 
-pub spec fn Curve.positions_within(self, low: F64, high: F64) -> Bool {
-  every i in 0..@knots.size {
-    @piece(i).position_controls().all(control => low <= control <= high)
+// Returns true if both of the part's knots are on one of the curve's pieces.
+pub spec fn Curve.has_part(self, part: Piece) -> Bool {
+  any i in 0..@knots.size {
+    @piece(i).has_on_it(part.start) and @piece(i).has_on_it(part.end)
   }
+}
+
+pub spec fn Curve.positions_within(self, low: F64, high: F64) -> Bool {
+  every i in 0..@knots.size { @piece(i).stays_within(low, high) }
 }
 
 pub spec fn Curve.slopes_within(self, peak: F64) -> Bool {

@@ -2,40 +2,78 @@
 //
 // A piece's control values always bound it, but they can lie far from it. Once its position and its
 // slope each go only one way, they lie between the piece's own ends, so the bounds are tight. A cut
-// that's missed or misplaced can only make the library too cautious.
+// that's missed or misplaced can only make the recommended speed too
+// cautious, or name an overshoot that isn't the worst.
 
 import ./curve { Curve }
+import ./limits { CheckedLimits }
 import ./piece { Knot, Piece }
+import ./travel { is_clear_cut }
 
-// Returns the same curve, with a knot at each of its extremes.
-pub fn cut_at_extremes(curve: Curve) -> Curve {
+// Returns the same curve, with a knot at each of its extremes, and wherever else it takes one to
+// tell whether the curve stays inside the travel.
+pub fn cut_at_extremes(curve: Curve, limits: CheckedLimits) -> Curve {
   claim every knot in curve.knots { result.knots.has(knot) }
+  claim every i in 0..result.knots.size { is_clear_cut(result.piece(i), limits) }
+  claim every i in 0..result.knots.size { curve.has_part(result.piece(i)) }
 
   var knots = List<Knot>()
   for index in 0..curve.knots.size {
     invariant every i in 0..index { knots.has(curve.knots[i]) }
     invariant (index == 0) == knots.is_empty()
-    invariant every i in 1..knots.size { knots[i - 1].angle < knots[i].angle }
-    invariant if index > 0 { knots[0].angle == curve.knots[0].angle }
+    invariant if index > 0 { identical(knots[0], curve.knots[0]) }
+    invariant every i in 1..knots.size { is_step(knots[i - 1], knots[i], curve, limits) }
     invariant if index > 0 {
-      knots[knots.size - 1].angle < curve.piece(index - 1).end.angle
+      is_step(knots[knots.size - 1], curve.piece(index - 1).end, curve, limits)
     }
 
     piece = curve.piece(index)
+    turns = turning_angles(piece)
     knots.push(piece.start)
-    for angle in turning_angles(piece) {
+    var next = next_knot(piece, piece.start, turns, limits)
+    while next.angle < piece.end.angle {
       invariant every i in 0..index + 1 { knots.has(curve.knots[i]) }
-      invariant not knots.is_empty() and knots[0].angle == curve.knots[0].angle
-      invariant every i in 1..knots.size { knots[i - 1].angle < knots[i].angle }
-      invariant piece.start.angle <= knots[knots.size - 1].angle < piece.end.angle
+      invariant not knots.is_empty() and identical(knots[0], curve.knots[0])
+      invariant every i in 1..knots.size { is_step(knots[i - 1], knots[i], curve, limits) }
+      invariant piece.has_on_it(next) and piece.start.angle < next.angle
+      invariant is_step(knots[knots.size - 1], next, curve, limits)
+      decreases Int(piece.end.angle.ordered_bits()) - Int(next.angle.ordered_bits())
 
-      if knots[knots.size - 1].angle < angle < piece.end.angle {
-        knots.push(Knot(angle, piece.pose_at(angle)))
-      }
+      knots.push(next)
+      next = next_knot(piece, next, turns, limits)
     }
   }
 
   Curve { knots }
+}
+
+spec fn is_step(start: Knot, end: Knot, curve: Curve, limits: CheckedLimits) -> Bool {
+  start.angle < end.angle
+    and is_clear_cut(Piece { start, end }, limits)
+    and curve.has_part(Piece { start, end })
+}
+
+// Returns the knot that comes after `start` on a piece. That's nearly always at the next of its
+// turning angles, or at its end.
+fn next_knot(piece: Piece, start: Knot, turns: [F64], limits: CheckedLimits) -> Knot {
+  require piece.start.angle <= start.angle < piece.end.angle
+
+  claim start.angle < result.angle and piece.has_on_it(result)
+  claim is_clear_cut(Piece { start, end: result }, limits)
+
+  angle = turns.first_where(turn => start.angle < turn < piece.end.angle) else piece.end.angle
+  var part = Piece { start, end: piece.knot_at(angle) }
+
+  // Rounding leaves a little slope at an extreme. If that's at an end of the travel, it can carry a
+  // control value outside, though the curve stays in. A shorter part has closer control values.
+  while not is_clear_cut(part, limits) and part.middle() is some(middle) {
+    invariant identical(part.start, start) and piece.has_on_it(part.end)
+    decreases part.end.angle.ordered_bits()
+
+    part = Piece { start, end: piece.knot_at(middle) }
+  }
+
+  part.end
 }
 
 // Returns the angles at which the piece's cubic has no slope or no bend, in rising order. They may

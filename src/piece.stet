@@ -55,6 +55,28 @@ pub fn Piece.slope_controls(self) -> [Control; 3] {
 
 pub fn Piece.bend_controls(self) -> [Control; 2] { [@start.pose.bend, @end.pose.bend] }
 
+// Returns an angle that's strictly inside the piece, near its middle. There's none if no float lies
+// between its ends.
+pub fn Piece.middle(self) -> F64? {
+  claim if result is some(angle) { @start.angle < angle < @end.angle }
+  claim if result is none {
+    every angle: F64 { not @start.angle < angle < @end.angle }
+  }
+
+  half = (@start.angle + @end.angle) / 2.0
+  if @start.angle < half < @end.angle { return half }
+  next = @start.angle.nextafter(@end.angle)
+  if @start.angle < next < @end.angle { next } else { none }
+}
+
+// Returns true if the position is sure to be in the range, at every angle of the piece.
+pub fn Piece.stays_within(self, low: F64, high: F64) -> Bool {
+  @position_controls().all(control => low <= control <= high)
+    or (@middle() is none
+      and low <= @start.pose.position <= high
+      and low <= @end.pose.position <= high)
+}
+
 // Returns true if the value is no lower than the lowest control, and no higher than the highest.
 pub spec fn is_among(value: F64, controls: [Control]) -> Bool {
   controls.any(control => control <= value) and controls.any(control => value <= control)
@@ -68,6 +90,9 @@ pub fn Piece.pose_at(self, angle: F64) -> Pose {
   claim is_among(result.bend, @bend_controls())
   claim if angle == @start.angle { result == @start.pose }
   claim if angle == @end.angle { result == @end.pose }
+  claim every low: F64, high: F64 {
+    if @stays_within(low, high) { low <= result.position <= high }
+  }
 
   t = fraction(@start.angle, @end.angle, angle)
   Pose {
@@ -75,6 +100,21 @@ pub fn Piece.pose_at(self, angle: F64) -> Pose {
     slope: quadratic(@slope_controls(), t),
     bend: linear(@bend_controls(), t),
   }
+}
+
+// Returns the knot that cuts the piece at an angle, or the piece's own knot at its end.
+pub fn Piece.knot_at(self, angle: F64) -> Knot {
+  require @start.angle < angle <= @end.angle
+
+  claim result.angle == angle and @has_on_it(result)
+
+  if angle == @end.angle { @end } else { Knot(angle, @pose_at(angle)) }
+}
+
+pub spec fn Piece.has_on_it(self, knot: Knot) -> Bool {
+  identical(knot, @start)
+    or identical(knot, @end)
+    or (@start.angle < knot.angle < @end.angle and identical(knot.pose, @pose_at(knot.angle)))
 }
 
 fn fraction(start: Unwrapped, end: Unwrapped, angle: F64) -> F64 {

@@ -1,7 +1,8 @@
 // Keeps the arm inside its travel.
 
-import ./curve { Curve }
+import ./curve { Curve, knots_rise }
 import ./limits { CheckedLimits }
+import ./piece { Piece }
 import ./points { CheckedPoint }
 import ./refusal { Overshoot, Refusal }
 import ./units { revolution }
@@ -14,8 +15,55 @@ pub spec fn is_inside_travel(curve: Curve, limits: CheckedLimits) -> Bool {
   curve.positions_within(limits.min_position - 1e-9, limits.max_position + 1e-9)
 }
 
+// Returns true if the piece is sure to stay inside the travel, or has a knot that shows it doesn't.
+pub fn is_clear_cut(piece: Piece, limits: CheckedLimits) -> Bool {
+  claim if piece.middle() is none { result }
+  claim if result
+      and is_inside(piece.start.pose.position, limits)
+      and is_inside(piece.end.pose.position, limits) {
+    stays_inside(piece, limits)
+  }
+
+  // A knot only gets half of the allowance here. With all of it, one that had used it up would
+  // leave none for the control values, and its piece would be cut at every float.
+  low = limits.min_position - rounding_allowance / 2.0
+  high = limits.max_position + rounding_allowance / 2.0
+  prove limits.min_position - 1e-9 <= low <= limits.min_position
+  prove limits.max_position <= high <= limits.max_position + 1e-9
+  stays_inside(piece, limits)
+    or not low <= piece.start.pose.position <= high
+    or not low <= piece.end.pose.position <= high
+}
+
+spec fn is_inside(position: F64, limits: CheckedLimits) -> Bool {
+  limits.min_position <= position <= limits.max_position
+}
+
+fn stays_inside(piece: Piece, limits: CheckedLimits) -> Bool {
+  piece.stays_within(
+    limits.min_position - rounding_allowance,
+    limits.max_position + rounding_allowance,
+  )
+}
+
+// Returns true if the overshoot is outside the travel, and is the position and angle of a knot. A
+// knot's angle may be a revolution later.
+pub spec fn is_overshoot_of(overshoot: Overshoot, curve: Curve, limits: CheckedLimits) -> Bool {
+  0.0 <= overshoot.angle < 360.0
+    and not is_inside(overshoot.position, limits)
+    and curve.knots.any(knot => {
+      knot.pose.position == overshoot.position
+        and (knot.angle == overshoot.angle or knot.angle - 360.0 == overshoot.angle)
+    })
+}
+
 // Fails unless the curve that was fitted to the points stays inside the travel at every angle.
 pub fn check_travel(curve: Curve, points: [CheckedPoint], limits: CheckedLimits) fails Refusal {
+  proved require every point in points { curve.has_knot_at(point.angle, point.position) }
+  proved require every i in 0..curve.knots.size { is_clear_cut(curve.piece(i), limits) }
+
+  claim if fails { fails :overshoot(_) }
+  claim if fails :overshoot(overshoot) { is_overshoot_of(overshoot, curve, limits) }
   claim succeeds
     == (is_inside_travel(curve, limits)
       and every point in points { limits.min_position <= point.position <= limits.max_position })
@@ -24,9 +72,13 @@ pub fn check_travel(curve: Curve, points: [CheckedPoint], limits: CheckedLimits)
     fail :overshoot(worst_overshoot(curve, limits))
   }
 
-  (low, high) = (limits.min_position - rounding_allowance, limits.max_position + rounding_allowance)
   for index in 0..curve.knots.size {
-    if not curve.piece(index).position_controls().all(control => low <= control <= high) {
+    if not stays_inside(curve.piece(index), limits) {
+      prove not is_inside(curve.knots[index].pose.position, limits)
+        or not is_inside(
+          curve.knots[if index + 1 < curve.knots.size { index + 1 } else { 0 }].pose.position,
+          limits,
+        )
       fail :overshoot(worst_overshoot(curve, limits))
     }
   }
@@ -45,9 +97,37 @@ pub fn held_inside(position: F64, limits: CheckedLimits) -> F64 {
 
 // The curve has a knot at each of its extremes, so only those need comparing.
 fn worst_overshoot(curve: Curve, limits: CheckedLimits) -> Overshoot {
-  worst = curve.knots.max_by(knot => {
-    max(limits.min_position - knot.pose.position, knot.pose.position - limits.max_position)
-  }) else panic("a curve has a knot")
+  proved require curve.knots.any(knot => not is_inside(knot.pose.position, limits))
 
-  Overshoot { angle: worst.angle % revolution, position: worst.pose.position }
+  claim is_overshoot_of(result, curve, limits)
+  claim every knot in curve.knots {
+    distance_outside(knot.pose.position, limits) <= distance_outside(result.position, limits)
+  }
+
+  var worst = curve.knots[0]
+  for index, knot in curve.knots {
+    invariant any i in 0..curve.knots.size { identical(worst, curve.knots[i]) }
+    invariant every i in 0..index {
+      distance_outside(curve.knots[i].pose.position, limits)
+        <= distance_outside(worst.pose.position, limits)
+    }
+
+    if distance_outside(knot.pose.position, limits)
+        > distance_outside(worst.pose.position, limits) {
+      worst = knot
+    }
+  }
+
+  proof knots_rise(curve.knots)
+  prove worst.angle <= curve.knots[curve.knots.size - 1].angle < 720.0
+  prove distance_outside(worst.pose.position, limits) > 0.0
+  prove not is_inside(worst.pose.position, limits)
+  prove worst.pose.position.abs() <= 1e36
+  angle = if worst.angle < revolution { worst.angle } else { worst.angle - revolution }
+  Overshoot { angle, position: worst.pose.position }
+}
+
+// This is negative for a position that's inside the travel.
+fn distance_outside(position: F64, limits: CheckedLimits) -> F64 {
+  max(limits.min_position - position, position - limits.max_position)
 }
