@@ -1,13 +1,20 @@
 // Fits the periodic cubic spline. Of all the repeating curves through the points, it's the one with
 // the least mean square acceleration, and its acceleration never jumps.
 
+part proofs/spline
+
 import ./curve { Curve }
 import ./piece { Knot, Pose }
 import ./points { CheckedPoint, is_spaced }
+import ./proofs/ring
 import ./units { revolution }
 
 // The straight line from one point to the next.
-data Chord { width: F64, slope: F64 }
+data Chord { width: F64, slope: F64 } where 1e-9 <= width <= 720.0
+
+// Rounding errors are measured against a slope, in mm/degree, that no chord exceeds. Points are at
+// most 2e9 mm and at least 1e-9 degrees apart.
+type Steepness = F64 where 1e-30 <= it <= 2.1e18
 
 // Returns the spline through points that are in shaft order.
 pub fn fit(points: [CheckedPoint]) -> Curve {
@@ -17,10 +24,15 @@ pub fn fit(points: [CheckedPoint]) -> Curve {
   claim every point in points { result.has_knot_at(point.angle, point.position) }
 
   chords = List.filled_by(points.size, i => chord_from(points, i))
-  bends = solve_bends(chords)
+  bends = solve_bends(chords, proof_only(2.1e18))
 
   var knots = List<Knot>()
   for i, point in points {
+    invariant knots.size == i
+    invariant every j in 0..i {
+      knots[j].angle == points[j].angle and knots[j].pose.position == points[j].position
+    }
+
     slope = chords[i].slope - chords[i].width * (2.0 * bends[i] + bends[i + 1]) / 6.0
     pose = Pose { position: point.position, slope, bend: bends[i] }
     knots.push(Knot(point.angle, pose))
@@ -31,6 +43,9 @@ pub fn fit(points: [CheckedPoint]) -> Curve {
 
 fn chord_from(points: [CheckedPoint], index: Size) -> Chord {
   require index < points.size
+  proved require is_spaced(points)
+
+  claim result.slope.abs() <= 2.1e18
 
   is_last = index + 1 == points.size
   (start, end) = (points[index], points[if is_last { 0 } else { index + 1 }])
@@ -54,41 +69,107 @@ fn equation_between(before: Chord, after: Chord) -> Equation {
 // A bend that isn't known yet: `constant + of_first * first bend + of_next * next bend`.
 data Unknown { constant: F64 = 0.0, of_first: F64 = 0.0, of_next: F64 = 0.0 }
 
+// The first bend, in terms of itself.
+const given = Unknown { of_first: 1.0 }
+
 // Returns the bend at each point, and then the first one again.
 //
 // The equations form a ring, so this treats the first bend as given, finds the others in terms of
 // it, and then settles it by its own equation. Each `own` is twice its `before` and `after`
 // together, so no divisor comes near zero, and rounding errors don't grow.
-fn solve_bends(chords: [Chord]) -> List<F64> {
+fn solve_bends(chords: [Chord], scale: ProofOnly<Steepness>) -> List<F64> {
   require not chords.is_empty()
+  proved require are_within(chords, scale)
+
+  spec last = chords.size - 1
+
+  claim result.size == chords.size + 1 and identical(result[0], result[last + 1])
+  claim solves(chords[last], chords[0], result[last], result[0], result[1], scale)
+  claim every i in 1..chords.size {
+    solves(chords[i - 1], chords[i], result[i - 1], result[i], result[i + 1], scale)
+  }
 
   count = chords.size
-  var bends = List.filled(count + 1, Unknown { of_first: 1.0 })
+  var bends = List.filled(count + 1, given)
+  spec whole = chords[last].width + chords[0].width
+  proof first_is_bounded(chords[last], chords[0], scale)
 
-  // Take the previous bend out of each equation.
   for i in 1..count {
-    (equation, previous) = (equation_between(chords[i - 1], chords[i]), bends[i - 1])
-    divisor = equation.own + equation.before * previous.of_next
-    bends[i] = Unknown {
-      constant: (equation.total - equation.before * previous.constant) / divisor,
-      of_first: -equation.before * previous.of_first / divisor,
-      of_next: -equation.after / divisor,
+    invariant bends.size == count + 1
+      and identical(bends[0], given)
+      and identical(bends[count], given)
+    invariant every j in 0..i { bends[j].is_eliminated(chords[j].width, whole, scale) }
+    invariant every j in 1..i {
+      identical(bends[j], eliminated(equation_between(chords[j - 1], chords[j]), bends[j - 1]))
     }
+
+    proof eliminated_is_bounded(chords[i - 1], chords[i], bends[i - 1], whole, scale)
+    bends[i] = eliminated(equation_between(chords[i - 1], chords[i]), bends[i - 1])
   }
 
-  // Then take out the next bend.
+  spec swept = bends
+  proof fits_each_side(chords[last], chords[0], given, whole, scale)
   for i in reverse 1..count {
-    (bend, next) = (bends[i], bends[i + 1])
-    bends[i] = Unknown {
-      constant: bend.constant + bend.of_next * next.constant,
-      of_first: bend.of_first + bend.of_next * next.of_first,
-    }
+    invariant bends.size == count + 1 and identical(bends[count], given)
+    invariant every j in 0..i { identical(bends[j], swept[j]) }
+    invariant every j in i..count { identical(bends[j], substituted(swept[j], bends[j + 1])) }
+    invariant every j in i..count + 1 { bends[j].is_substituted(chords[j - 1].width, whole, scale) }
+    invariant every j in i..count { bends[j].is_substituted(chords[j].width, whole, scale) }
+
+    proof substituted_solves(chords[i - 1], chords[i], swept[i - 1], bends[i + 1], whole, scale)
+    bends[i] = substituted(bends[i], bends[i + 1])
+    proof fits_each_side(chords[i - 1], chords[i], bends[i], whole, scale)
   }
 
-  closing = equation_between(chords[count - 1], chords[0])
-  (last, second) = (bends[count - 1], bends[1])
-  first = (closing.total - closing.before * last.constant - closing.after * second.constant)
-    / (closing.own + closing.before * last.of_first + closing.after * second.of_first)
+  first = first_bend(equation_between(chords[count - 1], chords[0]), bends[count - 1], bends[1])
+  proof first_solves(chords[last], chords[0], bends[last], bends[1], scale)
+  prove every i in 1..count {
+    solves(
+      chords[i - 1],
+      chords[i],
+      bends[i - 1].value(first),
+      bends[i].value(first),
+      bends[i + 1].value(first),
+      scale,
+    )
+  } by {
+    substituted_solves(chords[i - 1], chords[i], swept[i - 1], bends[i + 1], whole, scale)
+    values_solve(
+      chords[i - 1],
+      chords[i],
+      bends[i - 1],
+      bends[i],
+      bends[i + 1],
+      first,
+      whole,
+      scale,
+    )
+  }
 
-  bends.map(bend => bend.constant + bend.of_first * first)
+  bends.map(bend => bend.value(first))
 }
+
+// Takes the previous bend out of an equation.
+fn eliminated(equation: Equation, previous: Unknown) -> Unknown {
+  divisor = equation.own + equation.before * previous.of_next
+  Unknown {
+    constant: (equation.total - equation.before * previous.constant) / divisor,
+    of_first: (0.0 - equation.before * previous.of_first) / divisor,
+    of_next: -equation.after / divisor,
+  }
+}
+
+// Then takes out the next bend.
+fn substituted(bend: Unknown, next: Unknown) -> Unknown {
+  Unknown {
+    constant: bend.constant + bend.of_next * next.constant,
+    of_first: bend.of_first + bend.of_next * next.of_first,
+  }
+}
+
+fn first_bend(closing: Equation, last: Unknown, second: Unknown) -> F64 {
+  (closing.total - closing.before * last.constant - closing.after * second.constant)
+    / (closing.own + closing.before * last.of_first + closing.after * second.of_first)
+}
+
+fn Unknown.value(self, first: F64) -> F64 { @constant + @of_first * first }
