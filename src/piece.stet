@@ -6,8 +6,8 @@
 pub data Pose { position: F64, slope: F64, bend: F64 }
 
 // Inside these bounds, nothing that's worked out from a pose can overflow.
-fn Pose.is_bounded(self) -> Bool {
-  @position.abs() <= 1e36 and @slope.abs() <= 1e33 and @bend.abs() <= 1e30
+pub fn Pose.is_bounded(self) -> Bool {
+  @position.abs() <= 1e36 and @slope.abs() <= 1e33 and @bend.abs() <= 1e31
 }
 
 // A piece that crosses 0 degrees carries on past 360.

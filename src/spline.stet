@@ -4,9 +4,12 @@
 part proofs/spline
 
 import ./curve { Curve }
-import ./piece { Knot, Pose }
+import ./piece { Knot, Piece, Pose }
 import ./points { CheckedPoint, is_spaced }
 import ./proofs/ring
+import ./smooth {
+  has_no_sliver, is_cubic, is_made_of_cubics, is_no_larger, slope_from, steepness_of, width_from,
+}
 import ./units { revolution }
 
 // The straight line from one point to the next.
@@ -22,34 +25,51 @@ pub fn fit(points: [CheckedPoint]) -> Curve {
   proved require is_spaced(points)
 
   claim every point in points { result.has_knot_at(point.angle, point.position) }
+  claim is_made_of_cubics(result, 1000.0 * steepness_of(points))
+  claim has_no_sliver(result)
 
+  spec scale = steepness_of(points)
   chords = List.filled_by(points.size, i => chord_from(points, i))
-  bends = solve_bends(chords, proof_only(2.1e18))
+  bends = solve_bends(chords, proof_only(scale))
 
   var knots = List<Knot>()
   for i, point in points {
     invariant knots.size == i
     invariant every j in 0..i {
-      knots[j].angle == points[j].angle and knots[j].pose.position == points[j].position
+      identical(knots[j].angle, points[j].angle)
+        and identical(knots[j].pose, pose_from(points[j], chords[j], bends[j], bends[j + 1]))
     }
 
-    slope = chords[i].slope - chords[i].width * (2.0 * bends[i] + bends[i + 1]) / 6.0
-    pose = Pose { position: point.position, slope, bend: bends[i] }
-    knots.push(Knot(point.angle, pose))
+    spec next = if i + 1 == points.size { 0 } else { i + 1 }
+    prove solves(chords[i], chords[next], bends[i], bends[i + 1], bends[next + 1], scale)
+    proof pose_is_bounded(point, chords[i], bends[i], bends[i + 1], chords[next], scale)
+    knots.push(Knot {
+      angle: point.angle,
+      pose: pose_from(point, chords[i], bends[i], bends[i + 1]),
+    })
   }
 
-  Curve { knots }
+  curve = Curve { knots }
+  proof pieces_are_cubic(curve, points, chords, bends, scale)
+  curve
+}
+
+// Returns the pose at the start of a chord, given the bends at its two ends.
+fn pose_from(point: CheckedPoint, chord: Chord, bend: F64, next_bend: F64) -> Pose {
+  slope = chord.slope - chord.width * (2.0 * bend + next_bend) / 6.0
+  Pose { position: point.position, slope, bend }
 }
 
 fn chord_from(points: [CheckedPoint], index: Size) -> Chord {
   require index < points.size
   proved require is_spaced(points)
 
-  claim result.slope.abs() <= 2.1e18
+  claim identical(result.width, width_from(points, index))
+  claim identical(result.slope, slope_from(points, index))
 
   is_last = index + 1 == points.size
   (start, end) = (points[index], points[if is_last { 0 } else { index + 1 }])
-  width = end.angle + (if is_last { revolution } else { 0.0 }) - start.angle
+  width = (if is_last { end.angle + revolution } else { end.angle }) - start.angle
   Chord { width, slope: (end.position - start.position) / width }
 }
 

@@ -299,3 +299,114 @@ pub proof fn terms_sum(x: Term, y: Term, z: Term, total: Value, m: Scale) {
 
   claim (x.whole + y.whole + z.whole - total).abs() <= 2e-11 * m
 }
+
+// The slope at the start of a chord whose ends have the bends `x` and `y`.
+spec fn slope_at(w: F64, chord: F64, x: F64, y: F64) -> F64 { chord - w * (2.0 * x + y) / 6.0 }
+
+pub proof fn start_slope(w: Width, chord: Value, x: Value, y: Value, m: Scale) {
+  require chord.abs() <= m, x.abs() <= 620.0 * m / w, y.abs() <= 620.0 * m / w
+
+  claim slope_at(w, chord, x, y).abs() <= 1000.0 * m
+  claim (w * x).abs() <= 1000.0 * m and (w * y).abs() <= 1000.0 * m
+}
+
+pub proof fn positions_meet(w: Width, from: F64, to: F64, x: Value, y: Value, m: Scale) {
+  require w <= 720.0,
+    from.abs() / 360.0 <= m,
+    to.abs() / 360.0 <= m,
+    from.abs() <= 1e9,
+    to.abs() <= 1e9
+  require ((to - from) / w).abs() <= m, x.abs() <= 620.0 * m / w, y.abs() <= 620.0 * m / w
+
+  spec mean_slope = slope_at(w, (to - from) / w, x, y) + w * (2.0 * x + y) / 6.0
+
+  claim (to - from - w * mean_slope).abs() <= 360.0 * (1e-14 * (1000.0 * m))
+  claim from.abs() <= 360.0 * (1000.0 * m) and to.abs() <= 360.0 * (1000.0 * m)
+
+  prove (mean_slope - (to - from) / w).abs() <= 1e-12 * m by {
+    slope_undone(w, (to - from) / w, x, y, m)
+  }
+
+  rise_undone(w, to - from, mean_slope, m)
+}
+
+proof fn slope_undone(w: Width, chord: Value, x: Value, y: Value, m: Scale) {
+  require chord.abs() <= m, x.abs() <= 620.0 * m / w, y.abs() <= 620.0 * m / w
+  claim (slope_at(w, chord, x, y) + w * (2.0 * x + y) / 6.0 - chord).abs() <= 1e-12 * m
+}
+
+proof fn rise_undone(w: Width, rise: Value, mean_slope: F64, m: Scale) {
+  require w <= 720.0, rise.abs() <= 721.0 * m, (rise / w).abs() <= m
+  require (mean_slope - rise / w).abs() <= 1e-12 * m
+
+  claim (rise - w * mean_slope).abs() <= 360.0 * (1e-14 * (1000.0 * m))
+
+  prove mean_slope.abs() <= 2.0 * m
+
+  rise_error(w, rise, mean_slope, m)
+  widened(w, mean_slope - rise / w, 1e-12 * m)
+  rise_error_is_small(rise - w * mean_slope, w * (mean_slope - rise / w), m)
+}
+
+proof fn rise_error(w: Width, rise: F64, mean_slope: F64, m: Scale) {
+  require w <= 720.0, rise.abs() <= 721.0 * m, mean_slope.abs() <= 2.0 * m
+  claim (rise - w * mean_slope + w * (mean_slope - rise / w)).abs() <= 1e-11 * m
+}
+
+proof fn widened(w: Width, x: F64, bound: F64) {
+  require w <= 720.0, 1e-50 <= bound <= 1e30, x.abs() <= bound
+  claim (w * x).abs() <= 720.5 * bound
+}
+
+proof fn rise_error_is_small(error: F64, expected: F64, m: Scale) {
+  require (error + expected).abs() <= 1e-11 * m, expected.abs() <= 720.5 * (1e-12 * m)
+  claim error.abs() <= 360.0 * (1e-14 * (1000.0 * m))
+}
+
+// The equation at a point says that the slope doesn't jump there.
+pub proof fn slopes_meet(
+  a: Width,
+  c: Width,
+  before: Value,
+  after: Value,
+  x: Value,
+  y: Value,
+  z: Value,
+  m: Scale,
+) {
+  require before.abs() <= m, after.abs() <= m
+  require x.abs() <= 620.0 * m / a, y.abs() <= 620.0 * m / (a + c), z.abs() <= 620.0 * m / c
+
+  spec miss = residual(a, c, 6.0 * (after - before), x, y, z)
+  spec jump = slope_at(c, after, y, z) - slope_at(a, before, x, y) - a * (x + y) / 2.0
+
+  require miss.abs() <= 2e-11 * m
+
+  claim jump.abs() <= 1e-14 * (1000.0 * m)
+
+  jump_is_residual(a, c, before, after, x, y, z, m)
+  jump_is_small(jump, miss, m)
+}
+
+proof fn jump_is_residual(
+  a: Width,
+  c: Width,
+  before: Value,
+  after: Value,
+  x: Value,
+  y: Value,
+  z: Value,
+  m: Scale,
+) {
+  require before.abs() <= m, after.abs() <= m
+  require x.abs() <= 620.0 * m / a, y.abs() <= 620.0 * m / (a + c), z.abs() <= 620.0 * m / c
+
+  spec jump = slope_at(c, after, y, z) - slope_at(a, before, x, y) - a * (x + y) / 2.0
+
+  claim (jump + residual(a, c, 6.0 * (after - before), x, y, z) / 6.0).abs() <= 3e-12 * m
+}
+
+proof fn jump_is_small(jump: F64, miss: F64, m: Scale) {
+  require miss.abs() <= 2e-11 * m, (jump + miss / 6.0).abs() <= 3e-12 * m
+  claim jump.abs() <= 1e-14 * (1000.0 * m)
+}

@@ -249,3 +249,116 @@ spec fn Unknown.term(self, weight: F64, first: F64) -> ring.Term {
     of_first: weight * @of_first * first,
   }
 }
+
+proof fn pose_is_bounded(
+  point: CheckedPoint,
+  chord: Chord,
+  x: F64,
+  y: F64,
+  after: Chord,
+  scale: Steepness,
+) {
+  require chord.slope.abs() <= scale
+  require x.abs() <= 620.0 * scale / chord.width,
+    y.abs() <= 620.0 * scale / (chord.width + after.width)
+
+  claim pose_from(point, chord, x, y).is_bounded()
+
+  ring.narrower(chord.width, after.width, y, 620.0 * scale)
+  ring.start_slope(chord.width, chord.slope, x, y, scale)
+}
+
+proof fn pieces_are_cubic(
+  curve: Curve,
+  points: [CheckedPoint],
+  chords: [Chord],
+  bends: [F64],
+  scale: Steepness,
+) {
+  spec count = points.size
+
+  require is_spaced(points),
+    curve.knots.size == count,
+    chords.size == count,
+    bends.size == count + 1
+  require identical(bends[0], bends[count]), are_within(chords, scale)
+  require every point in points { point.position.abs() / 360.0 <= scale }
+  require every i in 0..count {
+    identical(chords[i].width, width_from(points, i))
+      and identical(chords[i].slope, slope_from(points, i))
+  }
+
+  require every i in 0..count {
+    identical(curve.knots[i].angle, points[i].angle)
+      and identical(curve.knots[i].pose, pose_from(points[i], chords[i], bends[i], bends[i + 1]))
+  }
+
+  require solves(chords[count - 1], chords[0], bends[count - 1], bends[0], bends[1], scale)
+  require every i in 1..count {
+    solves(chords[i - 1], chords[i], bends[i - 1], bends[i], bends[i + 1], scale)
+  }
+
+  claim is_made_of_cubics(curve, 1000.0 * scale) and has_no_sliver(curve)
+
+  prove every i in 0..count {
+    identical(curve.piece(i).end.angle - curve.piece(i).start.angle, chords[i].width)
+  } by {
+    cases i + 1 == count
+  }
+
+  prove every i in 0..count - 1 { is_cubic(curve.piece(i), 1000.0 * scale) } by {
+    piece_is_cubic(
+      curve.piece(i),
+      points[i],
+      points[i + 1],
+      chords[i],
+      chords[i + 1],
+      bends[i + 2],
+      scale,
+    )
+  }
+
+  piece_is_cubic(
+    curve.piece(count - 1),
+    points[count - 1],
+    points[0],
+    chords[count - 1],
+    chords[0],
+    bends[1],
+    scale,
+  )
+}
+
+// The piece is over `chord`, from one point to the next, and `z` is the bend at the point after.
+proof fn piece_is_cubic(
+  piece: Piece,
+  from: CheckedPoint,
+  to: CheckedPoint,
+  chord: Chord,
+  after: Chord,
+  z: F64,
+  scale: Steepness,
+) {
+  spec x = piece.start.pose.bend
+  spec y = piece.end.pose.bend
+  spec a = chord.width
+  spec c = after.width
+
+  require identical(piece.end.angle - piece.start.angle, a)
+  require identical(chord.slope, (to.position - from.position) / a)
+  require identical(piece.start.pose, pose_from(from, chord, x, y))
+  require identical(piece.end.pose, pose_from(to, after, y, z))
+  require chord.slope.abs() <= scale, after.slope.abs() <= scale
+  require from.position.abs() / 360.0 <= scale, to.position.abs() / 360.0 <= scale
+  require solves(chord, after, x, y, z, scale)
+
+  claim is_cubic(piece, 1000.0 * scale)
+
+  ring.narrower(a, c, y, 620.0 * scale)
+  ring.start_slope(a, chord.slope, x, y, scale)
+  ring.start_slope(c, after.slope, y, z, scale)
+  ring.positions_meet(a, from.position, to.position, x, y, scale)
+  ring.slopes_meet(a, c, chord.slope, after.slope, x, y, z, scale)
+  prove is_no_larger(piece.start.pose, a, 1000.0 * scale)
+  prove is_no_larger(piece.end.pose, a, 1000.0 * scale)
+}
