@@ -1,6 +1,12 @@
 // One cubic piece of a curve, in Bézier form. Its position, slope and bend are each a weighted mean
 // of a few control values, so a bound on those values holds at every angle of the piece.
 
+part proofs/piece
+
+import ./proofs/rounding { Bound, mix, near }
+import ./proofs/textbook { Cubic, Extent, mix_of_three }
+import ./smooth { is_cubic }
+
 // The arm's position in mm, and how it changes with the shaft's angle: its slope in mm/degree, and
 // its bend in mm/degree².
 pub data Pose { position: F64, slope: F64, bend: F64 }
