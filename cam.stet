@@ -9,6 +9,7 @@ import ./src/limits { CheckedLimits, Limits }
 import ./src/motion { Motion, Rpm, motion_at }
 import ./src/points { CheckedPoint, Point, are_valid, in_shaft_order, is_spaced, stands_for }
 import ./src/refusal { Refusal }
+import ./src/smooth { cuts_are_cubics, is_smooth, steepness_of }
 import ./src/speed { fastest_rpm, keeps_to }
 import ./src/spline
 import ./src/travel { check_travel, held_inside, is_inside_travel, is_overshoot_of }
@@ -65,6 +66,11 @@ export fn Cam.teach(edit self, points: [Point], limits: Limits) -> F64 fails Ref
     }
   }
 
+  // It doesn't jolt on the way.
+  claim if succeeds and @profile is some(profile) {
+    is_smooth(profile.curve, in_shaft_order(points))
+  }
+
   // Good points and limits are only refused for an overshoot, which is a place on their curve.
   claim if fails and limits.is_valid() and are_valid(points) { fails :overshoot(_) }
   claim if fails :overshoot(overshoot) {
@@ -86,7 +92,12 @@ fn curve_through(points: [CheckedPoint], limits: CheckedLimits) -> Curve {
   require not points.is_empty()
   proved require is_spaced(points)
 
-  cut_at_extremes(spline.fit(points), limits)
+  claim is_smooth(result, points)
+
+  fitted = spline.fit(points)
+  curve = cut_at_extremes(fitted, limits)
+  proof cuts_are_cubics(fitted, curve, 1000.0 * steepness_of(points))
+  curve
 }
 
 // Returns the recommended shaft speed, which is the fastest that the arm can follow, forward or

@@ -4,8 +4,9 @@
 part proofs/piece
 
 import ./proofs/rounding { Bound, mix, near }
+import ./proofs/span { Place }
 import ./proofs/textbook { Cubic, Extent, mix_of_three }
-import ./smooth { is_cubic }
+import ./smooth { is_cubic, is_no_larger, leads_to }
 
 // The arm's position in mm, and how it changes with the shaft's angle: its slope in mm/degree, and
 // its bend in mm/degree².
@@ -94,8 +95,8 @@ pub fn Piece.pose_at(self, angle: F64) -> Pose {
   claim is_among(result.position, @position_controls())
   claim is_among(result.slope, @slope_controls())
   claim is_among(result.bend, @bend_controls())
-  claim if angle == @start.angle { result == @start.pose }
-  claim if angle == @end.angle { result == @end.pose }
+  claim if angle == @start.angle { identical(result, @start.pose) and result == @start.pose }
+  claim if angle == @end.angle { identical(result, @end.pose) and result == @end.pose }
   claim every low: F64, high: F64 {
     if @stays_within(low, high) { low <= result.position <= high }
   }

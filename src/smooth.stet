@@ -4,7 +4,7 @@
 // one motion if its knots agree with each other, as the ends of a cubic do.
 
 import ./curve { Curve }
-import ./piece { Piece, Pose }
+import ./piece { Piece, Pose, part_is_cubic }
 import ./points { CheckedPoint, is_spaced }
 
 // Returns true if a bend that changes steadily, for `width` degrees, takes one pose to the other.
@@ -35,6 +35,30 @@ pub spec fn is_no_larger(pose: Pose, width: F64, size: F64) -> Bool {
 
 pub spec fn is_made_of_cubics(curve: Curve, size: F64) -> Bool {
   every i in 0..curve.knots.size { is_cubic(curve.piece(i), size) }
+}
+
+// Cutting a curve keeps it smooth.
+pub proof fn cuts_are_cubics(curve: Curve, cut: Curve, size: F64) {
+  require 1e-27 <= size <= 1e25, is_made_of_cubics(curve, size), has_no_sliver(curve)
+  require every i in 0..cut.knots.size { curve.has_part(cut.piece(i)) }
+
+  claim is_made_of_cubics(cut, 300.0 * size)
+
+  prove every i in 0..cut.knots.size { is_cubic(cut.piece(i), 300.0 * size) } by {
+    prove every j in 0..curve.knots.size {
+      if curve.piece(j).has_on_it(cut.piece(i).start)
+          and curve.piece(j).has_on_it(cut.piece(i).end) {
+        is_cubic(cut.piece(i), 300.0 * size)
+      }
+    } by {
+      part_is_cubic(curve.piece(j), cut.piece(i), size)
+    }
+  }
+}
+
+// Returns true if each piece of a curve is a cubic, to within 3e-9 of its points' steepness.
+pub spec fn is_smooth(curve: Curve, points: [CheckedPoint]) -> Bool {
+  is_spaced(points) and is_made_of_cubics(curve, 300.0 * (1000.0 * steepness_of(points)))
 }
 
 pub spec fn has_no_sliver(curve: Curve) -> Bool {

@@ -18,7 +18,52 @@ spec fn Piece.fraction_at(self, angle: F64) -> F64 {
   (angle - @start.angle) / (@end.angle - @start.angle)
 }
 
-pub proof fn pose_is_on_cubic(piece: Piece, angle: F64, m: Extent) {
+// If a piece's ends are those of a cubic, so are its poses at any two angles. So all the way along
+// it, the slope is the position's rate of change, and the bend is the slope's.
+pub proof fn poses_lead_on(piece: Piece, from: F64, to: F64, size: Extent) {
+  require is_cubic(piece, size), piece.end.angle - piece.start.angle >= 1e-9
+  require piece.start.angle <= from <= to <= piece.end.angle
+
+  spec (first, second) = (piece.pose_at(from), piece.pose_at(to))
+
+  claim leads_to(first, second, to - from, 1e-14 * (300.0 * size))
+  claim is_no_larger(first, to - from, 300.0 * size)
+    and is_no_larger(second, to - from, 300.0 * size)
+
+  spec (start, end) =
+    (place_of(first, piece.fraction_at(from)), place_of(second, piece.fraction_at(to)))
+  pose_is_on_cubic(piece, from, size)
+  pose_is_on_cubic(piece, to, size)
+  span.fractions_span(piece.start.angle, from, to, piece.end.angle)
+  span.slopes_follow(piece.as_cubic(), start, end, to - from, size)
+  span.positions_follow(piece.as_cubic(), start, end, to - from, size)
+  is_well_within(first.position, first.slope, size)
+  is_well_within(second.position, second.slope, size)
+}
+
+spec fn place_of(pose: Pose, t: F64) -> Place {
+  Place { t, position: pose.position, slope: pose.slope, bend: pose.bend }
+}
+
+proof fn is_well_within(position: F64, slope: F64, m: Extent) {
+  require position.abs() <= 720.0 * m, slope.abs() <= 2.0 * m
+  claim position.abs() <= 360.0 * (300.0 * m) and slope.abs() <= 300.0 * m
+}
+
+// So a part that's cut from it is a cubic too.
+pub proof fn part_is_cubic(piece: Piece, cut: Piece, size: Extent) {
+  require is_cubic(piece, size), piece.end.angle - piece.start.angle >= 1e-9
+  require piece.has_on_it(cut.start), piece.has_on_it(cut.end)
+
+  claim is_cubic(cut, 300.0 * size)
+
+  prove identical(cut.start.pose, piece.pose_at(cut.start.angle))
+  prove identical(cut.end.pose, piece.pose_at(cut.end.angle))
+
+  poses_lead_on(piece, cut.start.angle, cut.end.angle, size)
+}
+
+proof fn pose_is_on_cubic(piece: Piece, angle: F64, m: Extent) {
   spec c = piece.as_cubic()
 
   require is_cubic(piece, m), c.w >= 1e-9, piece.start.angle <= angle <= piece.end.angle
