@@ -1,7 +1,7 @@
 // An electronic cam for a labeling machine, for firmware in C to call. Angles are in degrees, the
 // shaft's speed is in revolutions per minute, and the arm moves in millimeters and seconds.
 
-must only panic explicitly
+must not panic
 
 import ./src/curve { Curve }
 import ./src/extremes { cut_at_extremes }
@@ -9,7 +9,7 @@ import ./src/limits { CheckedLimits, Limits }
 import ./src/motion { Motion, Rpm, motion_at }
 import ./src/points { CheckedPoint, Point, are_valid, in_shaft_order, is_spaced, stands_for }
 import ./src/refusal { Refusal }
-import ./src/smooth { cuts_are_cubics, is_smooth, steepness_of }
+import ./src/smooth { cubics_can_be_cut, cuts_are_cubics, is_smooth, steepness_of }
 import ./src/speed { fastest_rpm, keeps_to }
 import ./src/spline
 import ./src/travel { check_travel, held_inside, is_inside_travel, is_overshoot_of }
@@ -78,6 +78,9 @@ export fn Cam.teach(edit self, points: [Point], limits: Limits) -> F64 fails Ref
     is_overshoot_of(overshoot, curve_through(in_shaft_order(points), checked), checked)
   }
 
+  claim never panics
+  claim terminates
+
   checked_limits = limits.checked()
   ordered = in_shaft_order(points)
   curve = curve_through(ordered, checked_limits)
@@ -95,6 +98,7 @@ fn curve_through(points: [CheckedPoint], limits: CheckedLimits) -> Curve {
   claim is_smooth(result, points)
 
   fitted = spline.fit(points)
+  proof cubics_can_be_cut(fitted, 1000.0 * steepness_of(points))
   curve = cut_at_extremes(fitted, limits)
   proof cuts_are_cubics(fitted, curve, 1000.0 * steepness_of(points))
   curve

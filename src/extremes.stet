@@ -13,6 +13,8 @@ import ./travel { is_clear_cut }
 // Returns the same curve, with a knot at each of its extremes, and wherever else it takes one to
 // tell whether the curve stays inside the travel.
 pub fn cut_at_extremes(curve: Curve, limits: CheckedLimits) -> Curve {
+  proved require every i in 0..curve.knots.size { curve.piece(i).can_be_cut() }
+
   claim every knot in curve.knots { result.knots.has(knot) }
   claim every i in 0..result.knots.size { is_clear_cut(result.piece(i), limits) }
   claim every i in 0..result.knots.size { curve.has_part(result.piece(i)) }
@@ -57,6 +59,7 @@ spec fn is_step(start: Knot, end: Knot, curve: Curve, limits: CheckedLimits) -> 
 // turning angles, or at its end.
 fn next_knot(piece: Piece, start: Knot, turns: [F64], limits: CheckedLimits) -> Knot {
   require piece.start.angle <= start.angle < piece.end.angle
+  proved require piece.can_be_cut()
 
   claim start.angle < result.angle and piece.has_on_it(result)
   claim is_clear_cut(Piece { start, end: result }, limits)

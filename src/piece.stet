@@ -23,16 +23,6 @@ pub type Unwrapped = F64 where 0.0 <= it <= 720.0
 // A place where two pieces meet. Both take their pose from it, so there's no jump between them.
 pub data Knot { angle: Unwrapped, pose: Pose } where pose.is_bounded()
 
-// Makes a knot on a curve that was taught. Its points are at most 2e9 mm and at least 1e-9 degrees
-// apart, so its bend is at most about 1e28, which puts its slope below 1e31 and its position below
-// 1e34.
-pub fn Knot.new(angle: Unwrapped, pose: Pose) -> Knot {
-  claim identical(result.angle, angle) and identical(result.pose, pose)
-
-  if not pose.is_bounded() { panic("no curve that can be taught is this steep") }
-  Knot { angle, pose }
-}
-
 pub data Piece { start: Knot, end: Knot } where start.angle < end.angle
 
 type Control = F64 where -1e37 <= it <= 1e37
@@ -112,10 +102,21 @@ pub fn Piece.pose_at(self, angle: F64) -> Pose {
 // Returns the knot that cuts the piece at an angle, or the piece's own knot at its end.
 pub fn Piece.knot_at(self, angle: F64) -> Knot {
   require @start.angle < angle <= @end.angle
+  proved require @can_be_cut()
 
   claim result.angle == angle and @has_on_it(result)
 
-  if angle == @end.angle { @end } else { Knot(angle, @pose_at(angle)) }
+  proof controls_are_bounded(self)
+  if angle == @end.angle { @end } else { Knot { angle, pose: @pose_at(angle) } }
+}
+
+// Returns true if the piece is far enough inside a knot's bounds that all of its poses are too.
+pub spec fn Piece.can_be_cut(self) -> Bool {
+  @start.pose.position.abs() <= 1e30
+    and @end.pose.position.abs() <= 1e30
+    and @start.pose.slope.abs() <= 1e25
+    and @end.pose.slope.abs() <= 1e25
+    and ((@end.angle - @start.angle) * @start.pose.bend).abs() <= 1e25
 }
 
 pub spec fn Piece.has_on_it(self, knot: Knot) -> Bool {

@@ -37,6 +37,19 @@ pub spec fn is_made_of_cubics(curve: Curve, size: F64) -> Bool {
   every i in 0..curve.knots.size { is_cubic(curve.piece(i), size) }
 }
 
+pub proof fn cubics_can_be_cut(curve: Curve, size: F64) {
+  require 0.0 <= size <= 1e25, is_made_of_cubics(curve, size)
+
+  claim every i in 0..curve.knots.size { curve.piece(i).can_be_cut() } by {
+    cubic_can_be_cut(curve.piece(i), size)
+  }
+}
+
+proof fn cubic_can_be_cut(piece: Piece, size: F64) {
+  require 0.0 <= size <= 1e25, is_cubic(piece, size)
+  claim piece.can_be_cut()
+}
+
 // Cutting a curve keeps it smooth.
 pub proof fn cuts_are_cubics(curve: Curve, cut: Curve, size: F64) {
   require 1e-27 <= size <= 1e25, is_made_of_cubics(curve, size), has_no_sliver(curve)

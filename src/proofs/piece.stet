@@ -251,3 +251,11 @@ proof fn position_is_right(c: Cubic, controls: [Control; 4], t: Fraction, m: Ext
   )
   textbook.position_is_right(c, t, cubic(controls, t), m)
 }
+
+proof fn controls_are_bounded(piece: Piece) {
+  require piece.can_be_cut()
+
+  claim piece.position_controls().all(control => control.abs() <= 1e36)
+  claim piece.slope_controls().all(control => control.abs() <= 1e33)
+  claim piece.bend_controls().all(control => control.abs() <= 1e31)
+}
