@@ -1,5 +1,6 @@
 import ./src/refusal { Overshoot }
 import ./tests/model { Model, Sketch, points_of }
+import ./tests/scatter { angles_between, scaled, scatter }
 
 fn points(pairs: [(F64, F64)]) -> List<Point> {
   pairs.map(((angle, position)) => Point { angle, position })
@@ -280,4 +281,107 @@ test "the steepest curve that can be taught is refused, and doesn't overflow" {
 
   overshoot = overshoot_of(zigzag, travel(-1e9, 1e9)) else panic("it's refused")
   expect 0.0 <= overshoot.angle < 360.0 and 1e9 < overshoot.position.abs() < 1e34
+}
+
+fn largest(values: [F64]) -> F64 { values.map(value => value.abs()).max() else 0.0 }
+
+test "a curve through uneven points is the model's" (seed: Int) {
+  uneven = scaled(scatter(seed, 24, 0.01), 100.0)
+  (cam, model) = (taught(uneven, travel(-1e9, 1e9)), Model(uneven))
+  angles = angles_between(uneven, 4)
+  motions = angles.map(angle => cam.follow(angle, 1.0 / 6.0))
+  for order, values in [
+    motions.map(m => m.position),
+    motions.map(m => m.speed),
+    motions.map(m => m.acceleration),
+  ] {
+    tolerance = 1e-8 * max(largest(values), 1e-4)
+    for i, angle in angles {
+      expect values[i].is_near(model.derivative(order, angle), tolerance)
+    }
+  }
+}
+
+// These go down to the closest that points can be, where the model's own rounding would spoil it.
+fn crowded(seed: Int) -> List<Point> { scatter(seed, 200, 1e-9) }
+
+// Returns the curve that `teach` would judge, even if it would refuse it.
+fn curve_of(taught_points: [Point], limits: Limits = roomy) -> Curve {
+  curve_through(in_shaft_order(taught_points), limits.checked())
+}
+
+fn extent_of(curve: Curve) -> (F64, F64) {
+  positions = curve.knots.map(knot => knot.pose.position)
+  (positions.min() else panic("there's a knot"), positions.max() else panic("there's a knot"))
+}
+
+// Returns the points, scaled so that their curve reaches about this far from zero.
+fn reaching(taught_points: [Point], reach: F64) -> List<Point> {
+  (low, high) = extent_of(curve_of(taught_points))
+  scaled(taught_points, reach / max(-low, high))
+}
+
+test "among crowded points, the motion that's returned is the one that the positions make" (
+  seed: Int,
+) {
+  close = reaching(crowded(seed), 100.0)
+  cam = taught(close)
+
+  // These angles are before the last point, so that no rounding comes from wrapping them.
+  angles = angles_between(close, 3).filter(angle => angle <= close[close.size - 1].angle)
+  motions = angles.map(angle => cam.follow(angle, 1.0 / 6.0))
+  top_speed = largest(motions.map(motion => motion.speed))
+  for i in 1..angles.size {
+    (from, to, time) = (motions[i - 1], motions[i], angles[i] - angles[i - 1])
+    gain = time * (from.acceleration + to.acceleration) / 2.0
+    distance = time * (from.speed + to.speed) / 2.0
+      - time * time * (to.acceleration - from.acceleration) / 12.0
+    expect (to.speed - from.speed).is_near(gain, 1e-12 * top_speed)
+    expect (to.position - from.position).is_near(distance, 1e-12 * (100.0 + time * top_speed))
+  }
+}
+
+test "among crowded points, an overshoot is exactly on the curve, and is the furthest" (seed: Int) {
+  close = reaching(crowded(seed), each(1e-3, 100.0, 1e8))
+  (low, high) = extent_of(curve_of(close))
+  limits = each(travel(low + (high - low) / 4.0, 1e9), travel(-1e9, high - (high - low) / 4.0))
+  if high - low < 1e-8 { return }
+
+  curve = curve_of(close, limits)
+  overshoot = overshoot_of(close, limits) else panic("it's refused")
+  expect curve.pose_at(overshoot.angle).position == overshoot.position
+
+  outward = if overshoot.position < limits.min_position { -1.0 } else { 1.0 }
+  for angle in angles_between(close, 8) {
+    further = outward * (curve.pose_at(angle % 360.0).position - overshoot.position)
+    expect further <= 1e-8 * max(-low, high)
+  }
+}
+
+test "among crowded points, a curve that fills its travel is accepted, with few cuts" (seed: Int) {
+  reach = each(100.0, 1e6, 9e8)
+  close = reaching(crowded(seed), reach)
+  (low, high) = extent_of(curve_of(close))
+
+  // On a long travel, the positions' own rounding is more than the allowance.
+  limits = travel(low - 1e-15 * reach, high + 1e-15 * reach)
+  expect overshoot_of(close, limits) is none
+  expect curve_of(close, limits).knots.size <= 4 * close.size + 200
+}
+
+test "among uneven points, the arm just reaches a limit at the recommended speed" (seed: Int) {
+  least_gap = each(0.5, 1e-3, 1e-9)
+  uneven = reaching(scatter(seed, 200, least_gap), 100.0)
+  limits = Limits { ..roomy, max_speed: each(1e-3, 1e9), max_acceleration: 1e6 }
+  cam = taught(uneven, limits)
+  if recommended(cam) == 1e9 { return }
+
+  motions = curve_of(uneven).knots.map(knot => cam.follow(knot.angle, recommended(cam)))
+  speed = largest(motions.map(motion => motion.speed)) / limits.max_speed
+  acceleration = largest(motions.map(motion => motion.acceleration)) / limits.max_acceleration
+
+  // The knot at the steepest place is rounded to an angle that's up to 6e-14 degrees away. That
+  // raises the bound on the slope, by a share that depends on the width of the piece.
+  shortfall = 1.0 - 1e-9 - max(speed, acceleration.sqrt())
+  expect -1e-14 <= shortfall <= 1e-14 + 3e-13 / least_gap
 }
