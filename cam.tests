@@ -385,3 +385,10 @@ test "among uneven points, the arm just reaches a limit at the recommended speed
   shortfall = 1.0 - 1e-9 - max(speed, acceleration.sqrt())
   expect -1e-14 <= shortfall <= 1e-14 + 3e-13 / least_gap
 }
+
+test "a peak that uses up the whole allowance isn't cut at every float" {
+  // It's at 0 mm, where positions are much finer than the rounding errors.
+  lowered =
+    bulge(F64(each(0..200)) * 1.7).map(point => Point { ..point, position: point.position - 112.5 })
+  expect curve_of(lowered, travel(-200.0, -1e-9)).knots.size <= 10
+}
