@@ -386,9 +386,11 @@ test "among uneven points, the arm just reaches a limit at the recommended speed
   expect -1e-14 <= shortfall <= 1e-14 + 3e-13 / least_gap
 }
 
-test "a peak that uses up the whole allowance isn't cut at every float" {
-  // It's at 0 mm, where positions are much finer than the rounding errors.
-  lowered =
-    bulge(F64(each(0..200)) * 1.7).map(point => Point { ..point, position: point.position - 112.5 })
-  expect curve_of(lowered, travel(-200.0, -1e-9)).knots.size <= 10
+test "a peak that uses up the whole allowance isn't cut at every float" (seed: Int) {
+  // The peak is moved to 0 mm, where positions are much finer than their rounding errors.
+  uneven = scaled(scatter(seed, 5, 10.0), 100.0)
+  peak = extent_of(curve_of(uneven)).1
+  lowered = uneven.map(point => Point { ..point, position: point.position - peak })
+  limits = travel(-1e6, extent_of(curve_of(lowered)).1 - 1e-9)
+  expect curve_of(lowered, limits).knots.size <= 4 * lowered.size
 }

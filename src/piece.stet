@@ -62,6 +62,8 @@ pub fn Piece.middle(self) -> F64? {
 
   half = (@start.angle + @end.angle) / 2.0
   if @start.angle < half < @end.angle { return half }
+
+  // The halfway angle is inside if any is, but the prover can only see that of the next float.
   next = @start.angle.nextafter(@end.angle)
   if @start.angle < next < @end.angle { next } else { none }
 }

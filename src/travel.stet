@@ -25,7 +25,7 @@ pub fn is_clear_cut(piece: Piece, limits: CheckedLimits) -> Bool {
   }
 
   // A knot only gets half of the allowance here. With all of it, one that had used it up would
-  // leave none for the control values, and its piece would be cut at every float.
+  // leave none for the control values, and its piece could be cut at every float.
   low = limits.min_position - rounding_allowance / 2.0
   high = limits.max_position + rounding_allowance / 2.0
   prove limits.min_position - 1e-9 <= low <= limits.min_position
