@@ -34,8 +34,6 @@ pub fn cut_at_extremes(curve: Curve, limits: CheckedLimits) -> Curve {
     knots.push(piece.start)
     var next = next_knot(piece, piece.start, turns, limits)
     while next.angle < piece.end.angle {
-      invariant every i in 0..index + 1 { knots.has(curve.knots[i]) }
-      invariant not knots.is_empty() and identical(knots[0], curve.knots[0])
       invariant every i in 1..knots.size { is_step(knots[i - 1], knots[i], curve, limits) }
       invariant piece.has_on_it(next) and piece.start.angle < next.angle
       invariant is_step(knots[knots.size - 1], next, curve, limits)

@@ -68,14 +68,6 @@ fn peaks_of(curve: Curve) -> Peaks {
       curve.piece(i).bend_controls().all(control => control.abs() <= bend)
     }
 
-    invariant slope == negligible or any i in 0..index {
-      curve.piece(i).slope_controls().any(control => control.abs() == slope)
-    }
-
-    invariant bend == negligible or any i in 0..index {
-      curve.piece(i).bend_controls().any(control => control.abs() == bend)
-    }
-
     piece = curve.piece(index)
     for control in piece.slope_controls() { slope = max(slope, control.abs()) }
     for control in piece.bend_controls() { bend = max(bend, control.abs()) }

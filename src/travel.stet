@@ -74,11 +74,6 @@ pub fn check_travel(curve: Curve, points: [CheckedPoint], limits: CheckedLimits)
 
   for index in 0..curve.knots.size {
     if not stays_inside(curve.piece(index), limits) {
-      prove not is_inside(curve.knots[index].pose.position, limits)
-        or not is_inside(
-          curve.knots[if index + 1 < curve.knots.size { index + 1 } else { 0 }].pose.position,
-          limits,
-        )
       fail :overshoot(worst_overshoot(curve, limits))
     }
   }

@@ -57,9 +57,6 @@ pub proof fn part_is_cubic(piece: Piece, cut: Piece, size: Extent) {
 
   claim is_cubic(cut, 300.0 * size)
 
-  prove identical(cut.start.pose, piece.pose_at(cut.start.angle))
-  prove identical(cut.end.pose, piece.pose_at(cut.end.angle))
-
   poses_lead_on(piece, cut.start.angle, cut.end.angle, size)
 }
 

@@ -19,21 +19,7 @@ pub proof fn fractions_span(start: F64, from: F64, to: F64, end: F64) {
 
   claim spans(to - from, (to - start) / w - (from - start) / w, w)
 
-  prove to - start <= w
-  offsets_subtract(start, from, to, w)
   offsets_divide(to - from, from - start, to - start, w)
-}
-
-proof fn offsets_subtract(start: F64, from: F64, to: F64, w: Width) {
-  require 0.0 <= start <= from <= to <= 720.0, to - start <= w
-
-  claim near(to - from, (to - start) - (from - start), 1e-15 * w)
-  claim 0.0 <= to - from <= w and 0.0 <= from - start <= w
-
-  prove 0.0 <= to - from <= w
-  prove 0.0 <= from - start <= w
-  prove 0.0 <= to - start
-  prove 0.0 <= (to - start) - (from - start) <= w
 }
 
 proof fn offsets_divide(d: F64, from: F64, to: F64, w: Width) {

@@ -302,8 +302,6 @@ proof fn pieces_are_cubic(
 
   prove every i in 0..count {
     identical(curve.piece(i).end.angle - curve.piece(i).start.angle, chords[i].width)
-  } by {
-    cases i + 1 == count
   }
 
   prove every i in 0..count - 1 { is_cubic(curve.piece(i), 1000.0 * scale) } by {

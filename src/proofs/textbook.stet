@@ -107,12 +107,6 @@ pub proof fn last_slope_control(w: Width, s: F64, x: F64, y: F64, end: F64, m: E
 
   last_slope_error(w, s, x, y, end, m)
   sum_is_small(end - (s + (w * x + w * y) / 2.0), miss, 0.0, 1e-14, 1e-16, 4e-15, 1.5e-14, m)
-  doubled(end - (s + (w * x + w * y) / 2.0), m)
-}
-
-proof fn doubled(error: F64, m: Extent) {
-  require error.abs() <= 1.5e-14 * m
-  claim error.abs() <= 2e-14 * (2.0 * m)
 }
 
 proof fn last_slope_error(w: Width, s: F64, x: F64, y: F64, end: F64, m: Extent) {
