@@ -2,8 +2,8 @@
 //
 // A piece's control values always bound it, but they can lie far from it. Once its position and its
 // slope each go only one way, they lie between the piece's own ends, so the bounds are tight. A cut
-// that's missed or misplaced can only make the recommended speed too
-// cautious, or name an overshoot that isn't the worst.
+// that's missed or misplaced can only make the recommended speed too cautious, or name an overshoot
+// that isn't the worst.
 
 import ./curve { Curve }
 import ./limits { CheckedLimits }

@@ -76,6 +76,9 @@ pub fn in_shaft_order(taught: [Point]) -> List<CheckedPoint> fails Refusal {
     points.push(CheckedPoint { angle, position })
   }
 
+  // This keeps the search short, by comparing the two lists while they're still in the same order.
+  prove has_conflict(points) == not are_valid(taught)
+
   points.sort_by(point => point.angle)
   check_repeats(points)
   without_repeats(points)
