@@ -13,11 +13,11 @@
 
 ## Other rules
 - Points may come in any order, and angles may be negative or past 360. One point is enough, and holds the arm still.
-- Angles less than a billionth of a degree apart count as one, as 0 and 360 do. Their positions have to be equal, or the curve is refused.
+- Angles less than a billionth of a degree apart count as one, as 0 and 360 do. Any two that are so close must have equal positions, or the curve is refused.
 - Each curve comes with its own limits, which stay in use with it if a later curve is refused.
 - The offending angle is where the curve goes furthest outside the travel, from 0 up to 360. It comes with the position there.
-- A curve may touch the ends of the travel. Between taught points, an overshoot of up to a billionth of a millimeter counts as rounding, and the arm is held at the end. A taught point gets no such allowance.
+- A curve may touch the ends of the travel. Between taught points, an overshoot of up to a billionth of a millimeter counts as rounding, and the arm is held at the end. A taught point gets no such allowance. On a travel of kilometers, rounding can use all of it up.
 - The spline swings past points where the arm dwells, so a dwell at the very end of the travel is usually refused. Teach it a little inside.
-- The recommended speed is a billionth below the exact one. For an arm that never moves, it's 1e9 rpm.
+- The recommended speed is a billionth below the exact one. Rounding of angles can take off a little more, up to 3e-13 degrees divided by the least gap between points. It's never above 1e9 rpm, which is the speed for an arm that never moves.
 - Positions, limits and shaft speeds beyond ±1e9 are refused, and so are speed and acceleration limits below 1e-9, and any number that isn't finite.
 - Until a curve has been accepted, `follow` fails and there's no recommended speed.
