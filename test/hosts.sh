@@ -11,6 +11,9 @@ stet build --lib c cam.stet -o dist/c
 compile test_cam
 dist/test_cam
 
+compile test_heap
+dist/test_heap
+
 compile labeler
 dist/labeler > dist/labeler.txt
 diff hosts/c/labeler.expected dist/labeler.txt

@@ -4,9 +4,7 @@
 #include <stdlib.h>
 
 #include "cam.h"
-
-#define EXPECT(condition) \
-  ((condition) ? (void)0 : (printf("%s:%d: failed: %s\n", __FILE__, __LINE__, #condition), exit(1)))
+#include "expect.h"
 
 static const cam_Limits arm = {
   .min_position = 0, .max_position = 90, .max_speed = 270, .max_acceleration = 20000,
