@@ -1,4 +1,5 @@
 // Tests that the heap that firmware is told to set aside is enough.
+#include <math.h>
 #include <stdio.h>
 #include <stdlib.h>
 #include <string.h>
@@ -11,9 +12,6 @@
 static const cam_Limits arm = {
   .min_position = 0, .max_position = 120, .max_speed = 900, .max_acceleration = 15000,
 };
-
-// README.md gives this number.
-static const size_t heap_per_point = 150;
 
 static size_t heap_size, heap_used;
 
@@ -65,12 +63,58 @@ static void test_a_second_bottle(void) {
     {0, 20}, {45, 60}, {90, 45}, {135, 80}, {180, 65}, {225, 95}, {290, 50},
   };
 
-  heap_size = heap_per_point * COUNT(square_jar);
+  heap_size = cam_heap_per_point * COUNT(square_jar);
   cam_Cam cam;
   cam_Cam_new(&cam);
   EXPECT(teach(&cam, wine_bottle, COUNT(wine_bottle)));
   EXPECT(teach(&cam, square_jar, COUNT(square_jar)));
   cam_drop_Cam(&cam);
+}
+
+static double draw_angle(int spacing, size_t index, size_t count) {
+  switch (spacing) {
+    case 0: return 360.0 * index / count;
+    case 1: return 720 * drand48() - 360;
+    case 2: return pow(10, 11 * drand48() - 9);
+    default: return lrand48() % 360;
+  }
+}
+
+// A curve needs more memory the more often it turns around.
+static double draw_position(int shape, size_t index, double angle) {
+  double wave = 60 + 40 * sin(angle * M_PI / 180);
+  switch (shape) {
+    case 0: return wave;
+    case 1: return wave + 0.05 * drand48();
+    case 2: return 40 + 40 * drand48();
+    case 3: return index % 2 ? 120 : 0;
+    default: return index % 8 ? 20 : 100;
+  }
+}
+
+static void test_any_run_of_curves(size_t most_points) {
+  cam_Point *points = malloc(most_points * sizeof *points);
+  EXPECT(points);
+
+  heap_size = cam_heap_per_point * most_points;
+  cam_Cam cam;
+  cam_Cam_new(&cam);
+  int accepted = 0;
+  for (int round = 0; round < 100; round++) {
+    size_t count = drand48() < 0.7 ? most_points : 1 + lrand48() % most_points;
+    int spacing = lrand48() % 4, shape = lrand48() % 5;
+    for (size_t i = 0; i < count; i++) {
+      points[i].angle = draw_angle(spacing, i, count);
+      points[i].position = draw_position(shape, i, points[i].angle);
+    }
+
+    accepted += teach(&cam, points, count);
+  }
+
+  EXPECT(accepted > 0);
+  cam_drop_Cam(&cam);
+  EXPECT(heap_used == 0);
+  free(points);
 }
 
 int main(void) {
@@ -80,5 +124,8 @@ int main(void) {
 
   cam_use_allocator(&allocator);
   test_a_second_bottle();
+
+  srand48(1);
+  for (size_t count = 1; count < 20000; count += 1 + count / 8) test_any_run_of_curves(count);
   puts("The heap tests passed.");
 }
