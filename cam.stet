@@ -15,9 +15,9 @@ import ./src/spline
 import ./src/travel { check_travel, held_inside, is_inside_travel, is_overshoot_of }
 import ./src/units { wrap_angle }
 
-// The bytes of heap that a cam needs, for each point of the longest list that it's taught. That
-// doesn't count what the allocator itself adds or wastes.
-export const heap_per_point = 150
+// The bytes of heap that a cam needs, for each point of the longest list that it's taught. It
+// covers the curve in use and a new one, but not what the allocator itself adds or wastes.
+export const heap_per_point = 400
 
 // The curve that the arm follows, once one has been accepted.
 pub type Cam { profile: Profile? = none }

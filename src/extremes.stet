@@ -19,7 +19,10 @@ pub fn cut_at_extremes(curve: Curve, limits: CheckedLimits) -> Curve {
   claim every i in 0..result.knots.size { is_clear_cut(result.piece(i), limits) }
   claim every i in 0..result.knots.size { curve.has_part(result.piece(i)) }
 
+  // A piece turns at most three times. A list that grew instead would hold two copies of itself as
+  // it did, and `heap_per_point` would depend on the curve's shape.
   var knots = List<Knot>()
+  knots.reserve_exact(4 * curve.knots.size)
   for index in 0..curve.knots.size {
     invariant every i in 0..index { knots.has(curve.knots[i]) }
     invariant (index == 0) == knots.is_empty()
