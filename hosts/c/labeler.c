@@ -1,4 +1,4 @@
-// A labeler's firmware, with a simulated motor in place of the main shaft's drive and encoder.
+// A labeler's firmware, with a simulated motor and servo in place of the main shaft and the arm.
 #include <math.h>
 #include <stdio.h>
 #include <stdlib.h>
@@ -31,6 +31,17 @@ typedef struct {
   double rpm;
 } Motor;
 
+typedef struct {
+  double position;
+  double speed;
+} Servo;
+
+typedef struct {
+  cam_Cam cam;
+  Motor motor;
+  Servo servo;
+} Machine;
+
 static void turn_for_one_tick(Motor *motor, double wanted_rpm) {
   double step = motor_rpm_per_second * tick_seconds;
   if (fabs(wanted_rpm - motor->rpm) <= step) motor->rpm = wanted_rpm;
@@ -39,10 +50,22 @@ static void turn_for_one_tick(Motor *motor, double wanted_rpm) {
   motor->angle = fmod(motor->angle + motor->rpm * 6 * tick_seconds, 360);
 }
 
-// One pass of the control loop. Real firmware would send the result to the arm's servo.
-static cam_Motion control(const cam_Cam *cam, Motor *motor, double wanted_rpm) {
-  turn_for_one_tick(motor, wanted_rpm);
-  cam_MotionOrFault answer = cam_Cam_follow(cam, motor->angle, motor->rpm);
+// Like a real servo, this trips if it's sent somewhere that the arm can't reach in time.
+static void move_for_one_tick(Servo *servo, double position) {
+  double speed = (position - servo->position) / tick_seconds;
+  double acceleration = (speed - servo->speed) / tick_seconds;
+  if (position < arm.min_position || position > arm.max_position || fabs(speed) > arm.max_speed ||
+      fabs(acceleration) > arm.max_acceleration) {
+    fprintf(stderr, "The servo tripped at %.1f mm, %.0f mm/s and %.0f mm/s^2\n", position, speed,
+            acceleration);
+    exit(1);
+  }
+
+  *servo = (Servo){position, speed};
+}
+
+static cam_Motion follow(const Machine *machine) {
+  cam_MotionOrFault answer = cam_Cam_follow(&machine->cam, machine->motor.angle, machine->motor.rpm);
   if (answer.kind == cam_MotionOrFault_failed) {
     fprintf(stderr, "Emergency stop: fault %d\n", answer.failed);
     exit(1);
@@ -51,24 +74,32 @@ static cam_Motion control(const cam_Cam *cam, Motor *motor, double wanted_rpm) {
   return answer.ok;
 }
 
+// One pass of the control loop.
+static cam_Motion control(Machine *machine, double wanted_rpm) {
+  turn_for_one_tick(&machine->motor, wanted_rpm);
+  cam_Motion motion = follow(machine);
+  move_for_one_tick(&machine->servo, motion.position);
+  return motion;
+}
+
 // Brings the shaft up to speed, watches the arm for five seconds, and stops again.
-static void run(const cam_Cam *cam, Motor *motor, int direction) {
-  cam_F64OrNone recommended = cam_Cam_max_rpm(cam);
+static void run(Machine *machine, int direction) {
+  cam_F64OrNone recommended = cam_Cam_max_rpm(&machine->cam);
   if (!recommended.is_some) return;
 
   double rpm = direction * fmin(recommended.value, motor_max_rpm);
-  while (motor->rpm != rpm) control(cam, motor, rpm);
+  while (machine->motor.rpm != rpm) control(machine, rpm);
 
   double low = INFINITY, high = -INFINITY, speed = 0, acceleration = 0;
   for (int tick = 0; tick < 5 / tick_seconds; tick++) {
-    cam_Motion motion = control(cam, motor, rpm);
+    cam_Motion motion = control(machine, rpm);
     low = fmin(low, motion.position);
     high = fmax(high, motion.position);
     speed = fmax(speed, fabs(motion.speed));
     acceleration = fmax(acceleration, fabs(motion.acceleration));
   }
 
-  while (motor->rpm != 0) control(cam, motor, 0);
+  while (machine->motor.rpm != 0) control(machine, 0);
   printf("  at %.1f rpm: %.1f to %.1f mm, up to %.0f mm/s and %.0f mm/s^2\n", rpm, low, high, speed,
          acceleration);
 }
@@ -98,8 +129,8 @@ static void print_refusal(cam_Refusal refusal) {
 
 // A new curve takes over at once, so call this only while the shaft is stopped. Real firmware would
 // then move the arm gently onto it.
-static void teach(cam_Cam *cam, const char *bottle, const cam_Point *points, size_t count) {
-  cam_F64OrRefusal answer = cam_Cam_teach(cam, (cam_PointSlice){points, count}, &arm);
+static void teach(Machine *machine, const char *bottle, const cam_Point *points, size_t count) {
+  cam_F64OrRefusal answer = cam_Cam_teach(&machine->cam, (cam_PointSlice){points, count}, &arm);
   if (answer.kind == cam_F64OrRefusal_ok) {
     printf("%s: accepted, up to %.1f rpm\n", bottle, answer.ok);
   } else {
@@ -109,20 +140,19 @@ static void teach(cam_Cam *cam, const char *bottle, const cam_Point *points, siz
 }
 
 int main(void) {
-  Motor motor = {0};
-  cam_Cam cam;
-  cam_Cam_new(&cam);
+  Machine machine = {.servo = {.position = 10}};
+  cam_Cam_new(&machine.cam);
 
-  teach(&cam, "Wine bottle", wine_bottle, COUNT(wine_bottle));
-  run(&cam, &motor, 1);
-  run(&cam, &motor, -1);
+  teach(&machine, "Wine bottle", wine_bottle, COUNT(wine_bottle));
+  run(&machine, 1);
+  run(&machine, -1);
 
-  teach(&cam, "Square jar", square_jar, COUNT(square_jar));
-  run(&cam, &motor, 1);
+  teach(&machine, "Square jar", square_jar, COUNT(square_jar));
+  run(&machine, 1);
 
   // This one is refused, so the machine still runs the jar's curve.
-  teach(&cam, "Wide flask", wide_flask, COUNT(wide_flask));
-  run(&cam, &motor, 1);
+  teach(&machine, "Wide flask", wide_flask, COUNT(wide_flask));
+  run(&machine, 1);
 
-  cam_drop_Cam(&cam);
+  cam_drop_Cam(&machine.cam);
 }
