@@ -14,6 +14,9 @@ dist/test_cam
 compile test_heap
 dist/test_heap
 
+compile test_labeler
+dist/test_labeler > /dev/null
+
 compile labeler
 dist/labeler > dist/labeler.txt
 diff hosts/c/labeler.expected dist/labeler.txt

@@ -155,4 +155,5 @@ int main(void) {
   run(&machine, 1);
 
   cam_drop_Cam(&machine.cam);
+  return 0;
 }
