@@ -3,6 +3,8 @@
 #include "labeler.c"
 #undef main
 
+#include "expect.h"
+
 // This one's sharpest bend comes just as the shaft reaches its full speed.
 static void test_speeding_up(void) {
   const cam_Point bottle[] = {{20, 25}, {70, 40}, {170, 45}, {210, 95}};
@@ -14,6 +16,34 @@ static void test_speeding_up(void) {
   cam_drop_Cam(&machine.cam);
 }
 
+// Each bottle starts wherever the last one stopped. Some are refused, some can only crawl, and some
+// could go faster than the motor.
+static void test_any_run_of_bottles(void) {
+  Machine machine = {0};
+  cam_Cam_new(&machine.cam);
+  double slowest = INFINITY, fastest = 0;
+  for (int round = 0; round < 3000; round++) {
+    cam_Point points[80];
+    size_t count = 1 + lrand48() % (round % 4 ? 6 : COUNT(points));
+    double stroke = 120 * drand48(), low = (120 - stroke) * drand48();
+    for (size_t i = 0; i < count; i++) {
+      points[i].angle = 360 * (i + 0.8 * drand48()) / count;
+      points[i].position = low + stroke * drand48();
+    }
+
+    teach(&machine, "Bottle", points, count);
+    run(&machine, round % 3 ? 1 : -1);
+
+    cam_F64OrNone rpm = cam_Cam_max_rpm(&machine.cam);
+    if (rpm.is_some) slowest = fmin(slowest, rpm.value), fastest = fmax(fastest, rpm.value);
+  }
+
+  EXPECT(slowest < 3 && fastest > motor_max_rpm);
+  cam_drop_Cam(&machine.cam);
+}
+
 int main(void) {
+  srand48(1);
+  test_any_run_of_bottles();
   test_speeding_up();
 }
