@@ -127,12 +127,27 @@ static void print_refusal(cam_Refusal refusal) {
   }
 }
 
-// A new curve takes over at once, so call this only while the shaft is stopped. Real firmware would
-// then move the arm gently onto it.
+// Moves the arm from rest to rest, as 10t³ - 15t⁴ + 6t⁵. That has no jolt, a slope of under 2 and a
+// bend of under 6.
+static void glide(Servo *servo, double to) {
+  double from = servo->position, distance = fabs(to - from);
+  double seconds = fmax(2 * distance / arm.max_speed, sqrt(6 * distance / arm.max_acceleration));
+  for (int tick = 0; tick * tick_seconds < seconds; tick++) {
+    double t = tick * tick_seconds / seconds;
+    move_for_one_tick(servo, from + (to - from) * t * t * t * (10 - 15 * t + 6 * t * t));
+  }
+
+  move_for_one_tick(servo, to);
+  move_for_one_tick(servo, to);  // It's at rest once it has stayed there for a tick.
+}
+
+// A new curve takes over at once, and puts the arm somewhere else. So call this only while the
+// shaft is stopped, and it brings the arm there before the control loop runs again.
 static void teach(Machine *machine, const char *bottle, const cam_Point *points, size_t count) {
   cam_F64OrRefusal answer = cam_Cam_teach(&machine->cam, (cam_PointSlice){points, count}, &arm);
   if (answer.kind == cam_F64OrRefusal_ok) {
     printf("%s: accepted, up to %.1f rpm\n", bottle, answer.ok);
+    glide(&machine->servo, follow(machine).position);
   } else {
     printf("%s: refused, ", bottle);
     print_refusal(answer.failed);
@@ -140,7 +155,7 @@ static void teach(Machine *machine, const char *bottle, const cam_Point *points,
 }
 
 int main(void) {
-  Machine machine = {.servo = {.position = 10}};
+  Machine machine = {0};
   cam_Cam_new(&machine.cam);
 
   teach(&machine, "Wine bottle", wine_bottle, COUNT(wine_bottle));

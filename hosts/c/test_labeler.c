@@ -11,7 +11,6 @@ static void test_speeding_up(void) {
   Machine machine = {0};
   cam_Cam_new(&machine.cam);
   teach(&machine, "Bottle", bottle, COUNT(bottle));
-  machine.servo.position = follow(&machine).position;
   run(&machine, 1);
   cam_drop_Cam(&machine.cam);
 }
