@@ -9,7 +9,11 @@
 
 static const double tick_seconds = 0.001;
 static const double motor_max_rpm = 300;
-static const double motor_rpm_per_second = 60;
+static const double motor_max_rpm_per_second = 60;
+
+// The recommended speed is for a steady shaft. Running at this share of it leaves the arm some
+// acceleration to spare, for starting and stopping.
+static const double speed_share = 0.98;
 
 static const cam_Limits arm = {
   .min_position = 0, .max_position = 120, .max_speed = 900, .max_acceleration = 15000,
@@ -29,6 +33,7 @@ static const cam_Point wide_flask[] = {{0, 10}, {90, 60}, {140, 118}, {220, 118}
 typedef struct {
   double angle;
   double rpm;
+  double rpm_per_second;  // How fast it's set to speed up and brake.
 } Motor;
 
 typedef struct {
@@ -43,7 +48,7 @@ typedef struct {
 } Machine;
 
 static void turn_for_one_tick(Motor *motor, double wanted_rpm) {
-  double step = motor_rpm_per_second * tick_seconds;
+  double step = motor->rpm_per_second * tick_seconds;
   if (fabs(wanted_rpm - motor->rpm) <= step) motor->rpm = wanted_rpm;
   else motor->rpm += copysign(step, wanted_rpm - motor->rpm);
 
@@ -82,12 +87,21 @@ static cam_Motion control(Machine *machine, double wanted_rpm) {
   return motion;
 }
 
+// Returns how fast the shaft may speed up or brake, in rpm a second, on any curve with this
+// recommended speed. The curve's bend takes up to speed_share² of the arm's acceleration. Each rpm
+// a second adds the arm's speed at 1 rpm, which is at most max_speed / recommended_rpm.
+static double safe_ramp(double recommended_rpm) {
+  double spare_acceleration = (1 - speed_share * speed_share) * arm.max_acceleration;
+  return spare_acceleration * recommended_rpm / arm.max_speed;
+}
+
 // Brings the shaft up to speed, watches the arm for five seconds, and stops again.
 static void run(Machine *machine, int direction) {
   cam_F64OrNone recommended = cam_Cam_max_rpm(&machine->cam);
   if (!recommended.is_some) return;
 
-  double rpm = direction * fmin(recommended.value, motor_max_rpm);
+  double rpm = direction * fmin(speed_share * recommended.value, motor_max_rpm);
+  machine->motor.rpm_per_second = fmin(safe_ramp(recommended.value), motor_max_rpm_per_second);
   while (machine->motor.rpm != rpm) control(machine, rpm);
 
   double low = INFINITY, high = -INFINITY, speed = 0, acceleration = 0;

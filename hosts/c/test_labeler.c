@@ -22,7 +22,7 @@ static void test_any_run_of_bottles(void) {
   cam_Cam_new(&machine.cam);
   double slowest = INFINITY, fastest = 0;
   for (int round = 0; round < 3000; round++) {
-    cam_Point points[80];
+    cam_Point points[240];
     size_t count = 1 + lrand48() % (round % 4 ? 6 : COUNT(points));
     double stroke = 120 * drand48(), low = (120 - stroke) * drand48();
     for (size_t i = 0; i < count; i++) {
