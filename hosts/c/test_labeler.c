@@ -15,6 +15,16 @@ static void test_speeding_up(void) {
   cam_drop_Cam(&machine.cam);
 }
 
+static void test_gliding_to_the_ends_of_the_travel(void) {
+  Servo servo = {0};
+  for (int microns = 0; microns <= 120000; microns++) {
+    glide(&servo, microns / 1000.0);
+    glide(&servo, arm.max_position);
+    glide(&servo, microns / 1000.0);
+    glide(&servo, arm.min_position);
+  }
+}
+
 // Each bottle starts wherever the last one stopped. Some are refused, some can only crawl, and some
 // could go faster than the motor.
 static void test_any_run_of_bottles(void) {
@@ -45,4 +55,5 @@ int main(void) {
   srand48(1);
   test_any_run_of_bottles();
   test_speeding_up();
+  test_gliding_to_the_ends_of_the_travel();
 }
