@@ -148,7 +148,10 @@ static void glide(Servo *servo, double to) {
   double seconds = fmax(2 * distance / arm.max_speed, sqrt(6 * distance / arm.max_acceleration));
   for (int tick = 0; tick * tick_seconds < seconds; tick++) {
     double t = tick * tick_seconds / seconds;
-    move_for_one_tick(servo, from + (to - from) * t * t * t * (10 - 15 * t + 6 * t * t));
+    double position = from + (to - from) * t * t * t * (10 - 15 * t + 6 * t * t);
+
+    // Rounding can carry it just past where it's going, which may be the end of the travel.
+    move_for_one_tick(servo, from < to ? fmin(position, to) : fmax(position, to));
   }
 
   move_for_one_tick(servo, to);
