@@ -70,6 +70,12 @@ test "nothing jumps at a taught point, or where revolutions join" (sketch: Sketc
   }
 }
 
+test "nothing jumps at the last angle before the first taught point" {
+  first = each(1e-300, 0.1, 20.0, 170.0)
+  cam = taught(points([(first, 10.0), (first + 60.0, 50.0), (first + 180.0, 90.0)]))
+  expect cam.follow(first.nextafter(0.0), 30.0).is_near(cam.follow(first, 30.0), 1e-9)
+}
+
 test "a cam that can't answer says why" {
   expect Cam().follow(0.0, 0.0) fails :not_taught
 

@@ -31,6 +31,11 @@ pub fn Curve.pose_at(self, angle: Angle) -> Pose {
     if piece.covers(unwrapped) { identical(result, piece.pose_at(unwrapped)) }
   }
 
+  // That leaves an angle so near to the first knot that adding a revolution rounds it onto it.
+  claim if angle < @knots[0].angle and angle + 360.0 >= @knots[0].angle + 360.0 {
+    identical(result, @knots[0].pose)
+  }
+
   claim result.slope.abs() <= 1e37 and result.bend.abs() <= 1e37
 
   // A bound on every control value holds at every angle.
