@@ -19,6 +19,7 @@
 - Two points at the same position don't mean that the arm stands still between them, as they may lie on either side of a peak. The spline swings past such points, so a dwell at the very end of the travel is usually refused. Teach it inside by at least the overshoot that's reported, which can be several millimeters.
 - The recommended speed is a billionth below the exact one. Rounding of angles can take off a little more, up to 3e-13 degrees divided by the least gap between points. It's never above 1e9 rpm, which is the speed for an arm that never moves.
 - Positions, limits and shaft speeds beyond ±1e9 are refused, and so are speed and acceleration limits below 1e-9, and any number that isn't finite.
+- The firmware gives a least gap with the limits, from 0 to 180 degrees. Anything else is refused with a reason of its own, after the other limits are checked. An initializer that leaves it out gives 0.
 - Until a curve has been accepted, `follow` fails and there's no recommended speed.
 - The firmware brings the arm onto a new curve, with the shaft stopped.
 - The firmware sets aside the heap that README.md gives. There's no refusal for lack of memory, and no fixed limit on the number of points.

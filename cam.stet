@@ -62,6 +62,7 @@ export fn Cam.teach(edit self, points: [Point], limits: Limits) -> F64 fails Ref
 
   claim if succeeds { result > 0.0 and @max_rpm() == result }
   claim if succeeds { limits.is_valid() and are_valid(points) }
+  claim (fails :bad_least_gap) == (limits.has_valid_arm() and not limits.is_valid())
 
   // The arm goes exactly to each taught position.
   claim if succeeds and @profile is some(profile) {
@@ -86,6 +87,7 @@ export fn Cam.teach(edit self, points: [Point], limits: Limits) -> F64 fails Ref
   claim terminates
 
   checked_limits = limits.checked()
+  _ = limits.checked_least_gap()
   ordered = in_shaft_order(points)
   curve = curve_through(ordered, checked_limits)
   check_travel(curve, ordered, checked_limits)

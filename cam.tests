@@ -400,3 +400,26 @@ test "a peak that uses up the whole allowance isn't cut at every float" (seed: I
   limits = travel(-1e6, extent_of(curve_of(lowered)).1 - 1e-9)
   expect curve_of(lowered, limits).knots.size <= 4 * lowered.size
 }
+
+// The sample firmware's limits, and its wine bottle.
+fn labeler(least_gap: F64 = 2.0) -> Limits {
+  Limits { ..travel(0.0, 120.0), max_speed: 900.0, max_acceleration: 15_000.0, least_gap }
+}
+
+const wine =
+  points([(0.0, 10.0), (60.0, 30.0), (120.0, 85.0), (180.0, 105.0), (240.0, 85.0), (300.0, 30.0)])
+
+test "an impossible least gap is refused, after the other limits and before the points" {
+  bad = each(-1.0, -5e-324, just_beyond(180.0), 180.5, F64.infinity(), -F64.infinity(), F64.nan())
+  expect taught(wine, labeler(bad)) fails :bad_least_gap
+  expect taught([], labeler(bad)) fails :bad_least_gap
+  expect taught(wine, Limits { ..labeler(bad), max_position: -1.0 }) fails :bad_travel
+  expect taught(wine, Limits { ..labeler(bad), max_speed: 0.0 }) fails :bad_max_speed
+  expect taught(wine, Limits { ..labeler(bad), max_acceleration: 0.0 }) fails :bad_max_acceleration
+}
+
+test "a least gap may be from 0 to 180 degrees" {
+  limits = labeler(each(0.0, -0.0, 180.0))
+  expect recommended(taught(points([(0.0, 10.0), (180.0, 100.0)]), limits)).to_fixed(2) == "158.11"
+  expect recommended(taught(points([(30.0, 50.0)]), limits)) == 1e9
+}

@@ -14,6 +14,8 @@ pub type Refusal =
   | bad_max_acceleration
   // The curve leaves the arm's travel, at a taught point or between two.
   | overshoot(Overshoot)
+  // The least gap isn't from 0 to 180 degrees.
+  | bad_least_gap
 
 // Where a curve goes furthest outside the arm's travel. The angle is from 0 up to 360.
 pub data Overshoot { angle: F64, position: F64 }

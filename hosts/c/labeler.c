@@ -132,6 +132,7 @@ static void print_refusal(cam_Refusal refusal) {
     case cam_Refusal_bad_travel:
     case cam_Refusal_bad_max_speed:
     case cam_Refusal_bad_max_acceleration:
+    case cam_Refusal_bad_least_gap:
       puts("the arm's limits are out of range");
       break;
     case cam_Refusal_overshoot:
