@@ -1,4 +1,4 @@
-import ./src/refusal { Overshoot }
+import ./src/refusal { Neighbors, Overshoot }
 import ./tests/model { Model, Sketch, points_of }
 import ./tests/scatter { angles_between, scaled, scatter }
 
@@ -422,4 +422,30 @@ test "a least gap may be from 0 to 180 degrees" {
   limits = labeler(each(0.0, -0.0, 180.0))
   expect recommended(taught(points([(0.0, 10.0), (180.0, 100.0)]), limits)).to_fixed(2) == "158.11"
   expect recommended(taught(points([(30.0, 50.0)]), limits)) == 1e9
+}
+
+fn wine_and(pairs: [(F64, F64)]) -> List<Point> { wine + points(pairs) }
+
+fn too_close_in(taught_points: [Point], limits: Limits = labeler()) -> Neighbors? {
+  _ = taught(taught_points, limits) catch Refusal.too_close(pair) { return pair }
+  none
+}
+
+fn are_at(pair: Neighbors?, first_angle: F64, second_angle: F64) -> Bool {
+  pair is some(named)
+    and named.first_angle.is_near(first_angle, 1e-9)
+    and named.second_angle.is_near(second_angle, 1e-9)
+}
+
+test "a place that's taught again on the next revolution is refused, and changes nothing" {
+  var cam = taught(wine, labeler())
+  expect recommended(cam).to_fixed(1) == "150.0"
+
+  again = wine_and([(420.1, 30.0)])
+  expect cam.teach(again, labeler()) fails :too_close(_)
+  expect are_at(too_close_in(again), 60.0, 60.1)
+
+  motion = cam.follow(90.0, 100.0)
+  expect recommended(cam).to_fixed(1) == "150.0"
+  expect motion.position.is_near(57.5, 1e-9) and motion.speed.is_near(600.0, 1e-9)
 }

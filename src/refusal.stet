@@ -16,6 +16,13 @@ pub type Refusal =
   | overshoot(Overshoot)
   // The least gap isn't from 0 to 180 degrees.
   | bad_least_gap
+  // Two neighbors on the shaft are closer than the least gap. Of several such pairs, this is the
+  // one whose first angle is lowest.
+  | too_close(Neighbors)
 
 // Where a curve goes furthest outside the arm's travel. The angle is from 0 up to 360.
 pub data Overshoot { angle: F64, position: F64 }
+
+// Two taught angles, each from 0 up to 360, in the order that a shaft turning forward meets them.
+// So the second is the lower one if 0 lies between them.
+pub data Neighbors { first_angle: F64, second_angle: F64 }

@@ -139,6 +139,10 @@ static void print_refusal(cam_Refusal refusal) {
       printf("the arm would reach %.1f mm at %.1f degrees\n", refusal.overshoot.position,
              refusal.overshoot.angle);
       break;
+    case cam_Refusal_too_close:
+      printf("the points at %.3f and %.3f degrees are too close\n", refusal.too_close.first_angle,
+             refusal.too_close.second_angle);
+      break;
   }
 }
 
