@@ -5,6 +5,7 @@ must not panic
 
 import ./src/curve { Curve }
 import ./src/extremes { cut_at_extremes }
+import ./src/gaps { are_one_or_apart, has_close_pair, is_lowest_close_pair }
 import ./src/limits { CheckedLimits, Limits }
 import ./src/motion { Motion, Rpm, motion_at }
 import ./src/points { CheckedPoint, Point, are_valid, in_shaft_order, is_spaced, stands_for }
@@ -76,8 +77,27 @@ export fn Cam.teach(edit self, points: [Point], limits: Limits) -> F64 fails Ref
     is_smooth(profile.curve, in_shaft_order(points))
   }
 
-  // Good points and limits are only refused for an overshoot, which is a place on their curve.
-  claim if fails and limits.is_valid() and are_valid(points) { fails :overshoot(_) }
+  // No place is taught twice, a little way apart, on a curve that the arm follows.
+  claim if succeeds {
+    every a in points {
+      every b in points { are_one_or_apart(a, b, limits.least_gap) }
+    }
+  }
+
+  // Good points and limits are refused as too close exactly when two neighbors are.
+  claim (fails :too_close(_))
+    == (limits.is_valid()
+      and are_valid(points)
+      and has_close_pair(in_shaft_order(points), limits.least_gap))
+  claim if fails :too_close(pair) {
+    is_lowest_close_pair(pair, in_shaft_order(points), limits.least_gap)
+  }
+
+  // Otherwise they're only refused for an overshoot, which is a place on their curve.
+  claim if fails and limits.is_valid() and are_valid(points) {
+    fails :too_close(_) or fails :overshoot(_)
+  }
+
   claim if fails :overshoot(overshoot) {
     checked = limits.checked()
     is_overshoot_of(overshoot, curve_through(in_shaft_order(points), checked), checked)

@@ -1,3 +1,4 @@
+import random
 import ./src/refusal { Neighbors, Overshoot }
 import ./tests/model { Model, Sketch, points_of }
 import ./tests/scatter { angles_between, scaled, scatter }
@@ -426,8 +427,13 @@ test "a least gap may be from 0 to 180 degrees" {
 
 fn wine_and(pairs: [(F64, F64)]) -> List<Point> { wine + points(pairs) }
 
+// Returns none if the points get past the least gap, whether or not their curve then overshoots.
 fn too_close_in(taught_points: [Point], limits: Limits = labeler()) -> Neighbors? {
-  _ = taught(taught_points, limits) catch Refusal.too_close(pair) { return pair }
+  _ = taught(taught_points, limits) catch refusal {
+    if refusal is :too_close(pair) { return pair }
+    expect refusal is :overshoot(_)
+  }
+
   none
 }
 
@@ -448,4 +454,43 @@ test "a place that's taught again on the next revolution is refused, and changes
   motion = cam.follow(90.0, 100.0)
   expect recommended(cam).to_fixed(1) == "150.0"
   expect motion.position.is_near(57.5, 1e-9) and motion.speed.is_near(600.0, 1e-9)
+}
+
+// A plain model of the rule. Its angles are whole steps of a tenth of a degree, so it's exact.
+fn too_close_among(steps: [Int], least_steps: Int) -> (Int, Int)? {
+  for first in 0..3600 {
+    if not steps.has(first) { continue }
+    for gap in 1..least_steps {
+      if steps.has((first + gap) % 3600) { return (first, (first + gap) % 3600) }
+    }
+  }
+
+  none
+}
+
+test "a list is refused as too close just when the model says, on any revolution, in any order" (
+  seed: Int,
+) {
+  var rng = random.new(seed)
+  least_steps = each(0, 1, 2, 20, 300, 1800)
+
+  // Each point is about a least gap from the one before it, or on top of it, or anywhere.
+  var steps: List<Int> = [each(rng.below(3600), 3599 - rng.below(least_steps + 1))]
+  for _ in 0..rng.below(8) {
+    gaps = [least_steps - 1, least_steps, least_steps + 1, 0, rng.below(3600)]
+    steps.push((steps[steps.size - 1] + gaps[rng.below(gaps.size)]).floor_mod(3600))
+  }
+
+  rng.shuffle(edit steps)
+  drawn = steps.map(step => Point {
+    angle: F64(step) / 10.0 + 360.0 * F64(rng.between(-3, 3)),
+    position: F64(step % 3) * 60.0,
+  })
+
+  named = too_close_in(drawn, labeler(F64(least_steps) / 10.0))
+  if too_close_among(steps, least_steps) is some((first, second)) {
+    expect are_at(named, F64(first) / 10.0, F64(second) / 10.0)
+  } else {
+    expect named is none
+  }
 }
