@@ -1,6 +1,6 @@
 # Notes
 ## Open questions
-- **How close must two taught angles be to count as one?** Today it's a billionth of a degree. A place that's taught twice with a larger error becomes two points, and the arm stops between them with no warning. That happens with 0.1 and 360.1 held in a C `float`, or one encoder count apart, or 50,000 revolutions apart on a running total. In one trial the arm's speed there fell from 475 mm/s to 0. The encoder's resolution could be passed in with the limits, but the arm would then only pass near a repeated point.
+None.
 
 ## Rules that must always hold
 1. The arm passes through every point that I taught it.
@@ -9,6 +9,8 @@
 4. A refused curve changes nothing, so the machine carries on with the previous one.
 5. At a steady speed up to the recommended one, in either direction, the arm keeps to its speed and acceleration limits. The recommendation isn't needlessly slow.
 6. No number that the firmware passes crashes it, and the control loop's call never allocates memory.
+7. A list is refused as too close exactly when two of its neighbors are, wherever on the shaft they lie and in whatever order I taught them, unless an earlier reason applies.
+8. The least gap only ever refuses. A list that it lets through gives the same curve and speed as with a least gap of 0.
 
 ## Other rules
 - Points may come in any order, and angles may be negative or past 360. One point is enough, and holds the arm still.
@@ -17,9 +19,13 @@
 - The offending angle is where the curve goes furthest outside the travel, from 0 up to 360. It comes with the position there.
 - A curve may touch the ends of the travel. Between taught points, an overshoot of up to a billionth of a millimeter counts as rounding, and the arm is held at the end. A taught point gets no such allowance. On a travel of kilometers, rounding can use all of it up.
 - Two points at the same position don't mean that the arm stands still between them, as they may lie on either side of a peak. The spline swings past such points, so a dwell at the very end of the travel is usually refused. Teach it inside by at least the overshoot that's reported, which can be several millimeters.
-- The recommended speed is a billionth below the exact one. Rounding of angles can take off a little more, up to 3e-13 degrees divided by the least gap between points. It's never above 1e9 rpm, which is the speed for an arm that never moves.
+- The recommended speed is a billionth below the exact one. Rounding of angles can take off a little more, up to 3e-13 degrees divided by the narrowest gap between points. It's never above 1e9 rpm, which is the speed for an arm that never moves.
 - Positions, limits and shaft speeds beyond ±1e9 are refused, and so are speed and acceleration limits below 1e-9, and any number that isn't finite.
-- The firmware gives a least gap with the limits, from 0 to 180 degrees. Anything else is refused with a reason of its own, after the other limits are checked. An initializer that leaves it out gives 0.
+- The firmware gives a least gap with the limits, from 0 to 180 degrees. Anything else is refused with a reason of its own, after the other limits are checked. An initializer that leaves it out gives 0, which checks nothing.
+- Once angles that count as one have been taken as one, two neighbors are too close if their gap falls short of the least gap by more than a billionth of a degree. Their positions don't matter, and they're never merged. The last and first points of a revolution are neighbors too.
+- Two angles that are a billionth of a degree or more apart can be too close even if a third, between them, counts as one with each.
+- A refusal for being too close gives both angles, each from 0 up to 360, in the order that a shaft turning forward meets them. Of several pairs, it names the one whose first angle is lowest.
+- Bad limits, bad points and conflicts are reported before a pair that's too close, and an overshoot only if there's no such pair.
 - Until a curve has been accepted, `follow` fails and there's no recommended speed.
 - The firmware brings the arm onto a new curve, with the shaft stopped.
 - The firmware sets aside the heap that README.md gives. There's no refusal for lack of memory, and no fixed limit on the number of points.

@@ -5,7 +5,7 @@ must not panic
 
 import ./src/curve { Curve }
 import ./src/extremes { cut_at_extremes }
-import ./src/gaps { are_one_or_apart, has_close_pair, is_lowest_close_pair }
+import ./src/gaps { are_one_or_apart, check_gaps, has_close_pair, is_lowest_close_pair }
 import ./src/limits { CheckedLimits, Limits }
 import ./src/motion { Motion, Rpm, motion_at }
 import ./src/points { CheckedPoint, Point, are_valid, in_shaft_order, is_spaced, stands_for }
@@ -107,8 +107,10 @@ export fn Cam.teach(edit self, points: [Point], limits: Limits) -> F64 fails Ref
   claim terminates
 
   checked_limits = limits.checked()
-  _ = limits.checked_least_gap()
+  least_gap = limits.checked_least_gap()
   ordered = in_shaft_order(points)
+  check_gaps(ordered, least_gap)
+
   curve = curve_through(ordered, checked_limits)
   check_travel(curve, ordered, checked_limits)
 

@@ -427,13 +427,16 @@ test "a least gap may be from 0 to 180 degrees" {
 
 fn wine_and(pairs: [(F64, F64)]) -> List<Point> { wine + points(pairs) }
 
+fn refusal_of(taught_points: [Point], limits: Limits = labeler()) -> Refusal? {
+  _ = taught(taught_points, limits) catch refusal { return refusal }
+  none
+}
+
 // Returns none if the points get past the least gap, whether or not their curve then overshoots.
 fn too_close_in(taught_points: [Point], limits: Limits = labeler()) -> Neighbors? {
-  _ = taught(taught_points, limits) catch refusal {
-    if refusal is :too_close(pair) { return pair }
-    expect refusal is :overshoot(_)
-  }
-
+  refusal = try refusal_of(taught_points, limits)
+  if refusal is :too_close(pair) { return pair }
+  expect refusal is :overshoot(_)
   none
 }
 
@@ -493,4 +496,55 @@ test "a list is refused as too close just when the model says, on any revolution
   } else {
     expect named is none
   }
+}
+
+test "the last and first points of a revolution are neighbors" {
+  expect are_at(too_close_in(wine_and([(-0.5, 10.0)])), 359.5, 0.0)
+  expect are_at(too_close_in(points([(0.5, 10.0), (359.0, 10.0)])), 359.0, 0.5)
+}
+
+test "angles that count as one aren't too close, and bad points and conflicts are reported first" {
+  expect recommended(taught(wine_and([(360.0, 10.0)]), labeler())).to_fixed(1) == "150.0"
+  expect taught(wine_and([(60.0 + 0.9e-9, 30.0)]), labeler()) succeeds
+  expect refusal_of(wine_and([(360.0, 11.0), (60.1, 30.0)])) == :conflicting_points(0.0)
+  expect taught(wine_and([(60.1, 30.0), (90.0, F64.nan())]), labeler()) fails :bad_point(7)
+}
+
+test "a repeat that's just too far off to count as one is too close, even with another between" {
+  between = each(0.0, 0.6e-9)
+  chain = wine_and([(60.0 + between, 30.0), (60.0 + 1.2e-9, 30.0)])
+  expect too_close_in(chain) == Neighbors { first_angle: 60.0, second_angle: 60.0 + 1.2e-9 }
+}
+
+test "a gap may fall short of the least gap by a billionth of a degree, and no more" {
+  expect recommended(taught(wine_and([(62.0, 31.5)]), labeler())).to_fixed(2) == "149.49"
+  expect are_at(too_close_in(wine_and([(61.999, 31.5)])), 60.0, 61.999)
+
+  from = each(0.0, 90.0, 359.0)
+  expect too_close_in(points([(from, 10.0), (from + 2.0 - 0.999e-9, 10.0)])) is none
+  expect too_close_in(points([(from, 10.0), (from + 2.0 - 1.001e-9, 10.0)])) is not none
+}
+
+test "of several pairs that are too close, the one whose first angle is lowest is named" {
+  several = points([(359.9, 10.0), (240.5, 85.0), (121.0, 86.0)]) + wine
+  expect are_at(too_close_in(several), 120.0, 121.0)
+}
+
+test "a pair that's too close is reported before an overshoot" {
+  expect are_at(too_close_in(wine_and([(60.1, each(35.0, 500.0))])), 60.0, 60.1)
+}
+
+test "a least gap of 0 checks nothing" {
+  expect taught(wine_and([(60.1, 35.0)]), labeler(0.0)) fails :overshoot(_)
+  expect recommended(taught(wine_and([(420.1, 30.0)]), labeler(0.0))).to_fixed(2) == "83.30"
+}
+
+test "a dense table is accepted if its step is the least gap" {
+  dense = List.filled_by(3600, i => {
+    angle = F64(i) / 10.0
+    Point { angle, position: 60.0 - 50.0 * angle.to_radians().cos() }
+  })
+
+  expect recommended(taught(dense, labeler(0.1))).to_fixed(2) == "165.40"
+  expect are_at(too_close_in(dense, labeler(0.11)), 0.0, 0.1)
 }

@@ -1,8 +1,13 @@
 // Finds a place that was taught twice, by holding neighboring points to the least gap.
 
-import ./points { CheckedPoint, Point }
-import ./refusal { Neighbors }
-import ./units { wrap_angle }
+import ./limits { LeastGap }
+import ./points { CheckedPoint, Point, is_spaced }
+import ./refusal { Neighbors, Refusal }
+import ./units { revolution, wrap_angle }
+
+// A gap may fall short by this many degrees. Otherwise a table whose step is the least gap, such as
+// 0.1 degrees, would be refused for its rounding errors.
+const rounding_allowance = 1e-9
 
 // How far the shaft turns forward from one angle until it next meets the other.
 spec fn turn(from: F64, to: F64) -> F64 {
@@ -44,5 +49,23 @@ pub spec fn are_one_or_apart(a: Point, b: Point, least_gap: F64) -> Bool {
   wrap_angle(a.angle) is some(from) and wrap_angle(b.angle) is some(to) and {
     distance = min((to - from).abs(), 360.0 - (to - from).abs())
     distance <= 3e-9 or distance >= least_gap - 4e-9
+  }
+}
+
+// Fails if two neighbors are too close. The last point's neighbor is the first, a revolution later.
+pub fn check_gaps(points: [CheckedPoint], least_gap: LeastGap) fails Refusal {
+  proved require is_spaced(points)
+
+  claim fails == has_close_pair(points, least_gap)
+  claim if fails { fails :too_close(_) }
+  claim if fails :too_close(pair) { is_lowest_close_pair(pair, points, least_gap) }
+
+  for index, point in points {
+    is_last = index == points.size - 1
+    next = if is_last { points[0] } else { points[index + 1] }
+    gap = if is_last { next.angle + revolution - point.angle } else { next.angle - point.angle }
+    if least_gap - gap > rounding_allowance {
+      fail :too_close(Neighbors { first_angle: point.angle, second_angle: next.angle })
+    }
   }
 }

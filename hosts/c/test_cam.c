@@ -81,6 +81,21 @@ static void test_refusals(cam_Cam *cam) {
   EXPECT(follow(cam, 180, 30).position == 90);
 }
 
+static void test_the_least_gap(cam_Cam *cam) {
+  const cam_Point twice[] = {{0, 45}, {180, 45}, {-0.5, 45}};
+  teach(cam, twice, 3);  // The initializer of `arm` leaves the least gap out.
+
+  cam_Limits limits = arm;
+  limits.least_gap = 2;
+  cam_F64OrRefusal answer = cam_Cam_teach(cam, (cam_PointSlice){twice, 3}, &limits);
+  EXPECT(answer.kind == cam_F64OrRefusal_failed && answer.failed.kind == cam_Refusal_too_close);
+  EXPECT(answer.failed.too_close.first_angle == 359.5 && answer.failed.too_close.second_angle == 0);
+
+  limits.least_gap = NAN;
+  answer = cam_Cam_teach(cam, (cam_PointSlice){twice, 3}, &limits);
+  EXPECT(answer.kind == cam_F64OrRefusal_failed && answer.failed.kind == cam_Refusal_bad_least_gap);
+}
+
 static void test_the_recommended_speed(cam_Cam *cam) {
   EXPECT(!cam_Cam_max_rpm(cam).is_some);
 
@@ -137,6 +152,7 @@ int main(void) {
   run(test_a_running_total);
   run(test_the_points_are_copied);
   run(test_refusals);
+  run(test_the_least_gap);
   run(test_the_recommended_speed);
   run(test_the_measured_motion);
   run(test_a_million_points);
