@@ -5,7 +5,9 @@ must not panic
 
 import ./src/curve { Curve }
 import ./src/extremes { cut_at_extremes }
-import ./src/gaps { are_one_or_apart, check_gaps, has_close_pair, is_lowest_close_pair }
+import ./src/gaps {
+  are_one_or_apart, check_gaps, has_close_pair, is_lowest_close_pair, taught_points_are_apart,
+}
 import ./src/limits { CheckedLimits, Limits }
 import ./src/motion { Motion, Rpm, motion_at }
 import ./src/points { CheckedPoint, Point, are_valid, in_shaft_order, is_spaced, stands_for }
@@ -91,6 +93,8 @@ export fn Cam.teach(edit self, points: [Point], limits: Limits) -> F64 fails Ref
       and has_close_pair(in_shaft_order(points), limits.least_gap))
   claim if fails :too_close(pair) {
     is_lowest_close_pair(pair, in_shaft_order(points), limits.least_gap)
+      and points.any(point => wrap_angle(point.angle) == pair.first_angle)
+      and points.any(point => wrap_angle(point.angle) == pair.second_angle)
   }
 
   // Otherwise they're only refused for an overshoot, which is a place on their curve.
@@ -110,6 +114,7 @@ export fn Cam.teach(edit self, points: [Point], limits: Limits) -> F64 fails Ref
   least_gap = limits.checked_least_gap()
   ordered = in_shaft_order(points)
   check_gaps(ordered, least_gap)
+  proof taught_points_are_apart(points, ordered, least_gap)
 
   curve = curve_through(ordered, checked_limits)
   check_travel(curve, ordered, checked_limits)

@@ -1,7 +1,9 @@
 // Finds a place that was taught twice, by holding neighboring points to the least gap.
 
+part proofs/gaps
+
 import ./limits { LeastGap }
-import ./points { CheckedPoint, Point, is_spaced }
+import ./points { CheckedPoint, Point, is_spaced, stands_for }
 import ./refusal { Neighbors, Refusal }
 import ./units { revolution, wrap_angle }
 
@@ -60,10 +62,24 @@ pub fn check_gaps(points: [CheckedPoint], least_gap: LeastGap) fails Refusal {
   claim if fails { fails :too_close(_) }
   claim if fails :too_close(pair) { is_lowest_close_pair(pair, points, least_gap) }
 
+  proof points_rise(points)
   for index, point in points {
+    invariant every i in 0..index {
+      every b in points {
+        not are_too_close(points[i].angle, b.angle, points, least_gap)
+      }
+    }
+
     is_last = index == points.size - 1
     next = if is_last { points[0] } else { points[index + 1] }
     gap = if is_last { next.angle + revolution - point.angle } else { next.angle - point.angle }
+    prove gap == turn(point.angle, next.angle)
+    prove every other in points { not is_between(point.angle, other.angle, next.angle) }
+    prove every other in points {
+      other.angle == next.angle or is_between(point.angle, next.angle, other.angle)
+    }
+
+    prove are_too_close(point.angle, next.angle, points, least_gap) == (least_gap - gap > 1e-9)
     if least_gap - gap > rounding_allowance {
       fail :too_close(Neighbors { first_angle: point.angle, second_angle: next.angle })
     }

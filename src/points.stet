@@ -62,6 +62,10 @@ pub fn in_shaft_order(taught: [Point]) -> List<CheckedPoint> fails Refusal {
     every point in taught { result.any(kept => stands_for(kept, point)) }
   }
 
+  claim if succeeds {
+    every kept in result { taught.any(point => wrap_angle(point.angle) == kept.angle) }
+  }
+
   if taught.is_empty() { fail :no_points }
 
   var points = List<CheckedPoint>()
@@ -169,6 +173,7 @@ fn without_repeats(points: [CheckedPoint]) -> List<CheckedPoint> {
   proved require is_sorted(points) and not has_conflict(points)
 
   claim is_spaced(result)
+  claim every kept in result { points.any(point => identical(point, kept)) }
   claim every point in points {
     result.any(kept => is_repeat(kept, point.angle, point.position))
   }
@@ -184,6 +189,7 @@ fn without_repeats(points: [CheckedPoint]) -> List<CheckedPoint> {
     invariant any kept in points { identical(kept, distinct[distinct.size - 1]) }
     invariant identical(distinct.first(), some(first))
     invariant is_spaced(distinct)
+    invariant every kept in distinct { points.any(other => identical(other, kept)) }
 
     previous = distinct[distinct.size - 1]
     prove if point.angle - previous.angle < 1e-9 {
