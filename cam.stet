@@ -86,6 +86,13 @@ export fn Cam.teach(edit self, points: [Point], limits: Limits) -> F64 fails Ref
     }
   }
 
+  // The least gap has no say in the curve or the speed that a list gets.
+  claim if succeeds and @profile is some(profile) {
+    without_gap = Limits { ..limits, least_gap: 0.0 }.checked()
+    curve = curve_through(in_shaft_order(points), without_gap)
+    identical(profile.curve, curve) and result == fastest_rpm(curve, without_gap)
+  }
+
   // Good points and limits are refused as too close exactly when two neighbors are.
   claim (fails :too_close(_))
     == (limits.is_valid()

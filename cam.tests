@@ -548,3 +548,14 @@ test "a dense table is accepted if its step is the least gap" {
   expect recommended(taught(dense, labeler(0.1))).to_fixed(2) == "165.40"
   expect are_at(too_close_in(dense, labeler(0.11)), 0.0, 0.1)
 }
+
+test "a list that the least gap lets through gets the same answer as with none" (seed: Int) {
+  least_gap = each(1e-9, 0.1, 2.0, 30.0)
+  spaced = reaching(scatter(seed, 10, least_gap), 100.0)
+  limits = each(roomy, travel(-90.0, 90.0))
+  with_gap = Limits { ..limits, least_gap }
+  expect refusal_of(spaced, with_gap) == refusal_of(spaced, limits)
+  if refusal_of(spaced, limits) is none {
+    expect taught(spaced, with_gap) == taught(spaced, limits)
+  }
+}
