@@ -17,6 +17,7 @@ static const double speed_share = 0.98;
 
 static const cam_Limits arm = {
   .min_position = 0, .max_position = 120, .max_speed = 900, .max_acceleration = 15000,
+  .least_gap = 2,
 };
 
 // Each point is a shaft angle in degrees, and the arm's position there in mm.
@@ -30,6 +31,11 @@ static const cam_Point square_jar[] = {
 // Every point is inside the travel, but the curve bulges out between the two at 118 mm.
 static const cam_Point wide_flask[] = {{0, 10}, {90, 60}, {140, 118}, {220, 118}, {290, 50}};
 
+// The technician came round and taught the second point again, a tenth of a degree further on.
+static const cam_Point wine_bottle_again[] = {
+  {0, 10}, {60, 30}, {120, 85}, {180, 105}, {240, 85}, {300, 30}, {420.1, 30},
+};
+
 typedef struct {
   double angle;
   double rpm;
@@ -42,6 +48,7 @@ typedef struct {
 } Servo;
 
 typedef struct {
+  cam_Limits limits;
   cam_Cam cam;
   Motor motor;
   Servo servo;
@@ -166,7 +173,8 @@ static void glide(Servo *servo, double to) {
 // A new curve takes over at once, and puts the arm somewhere else. So call this only while the
 // shaft is stopped, and it brings the arm there before the control loop runs again.
 static void teach(Machine *machine, const char *bottle, const cam_Point *points, size_t count) {
-  cam_F64OrRefusal answer = cam_Cam_teach(&machine->cam, (cam_PointSlice){points, count}, &arm);
+  cam_F64OrRefusal answer =
+    cam_Cam_teach(&machine->cam, (cam_PointSlice){points, count}, &machine->limits);
   if (answer.kind == cam_F64OrRefusal_ok) {
     printf("%s: accepted, up to %.1f rpm\n", bottle, answer.ok);
     glide(&machine->servo, follow(machine).position);
@@ -177,7 +185,7 @@ static void teach(Machine *machine, const char *bottle, const cam_Point *points,
 }
 
 int main(void) {
-  Machine machine = {0};
+  Machine machine = {.limits = arm};
   cam_Cam_new(&machine.cam);
 
   teach(&machine, "Wine bottle", wine_bottle, COUNT(wine_bottle));
@@ -190,6 +198,8 @@ int main(void) {
   // This one is refused, so the machine still runs the jar's curve.
   teach(&machine, "Wide flask", wide_flask, COUNT(wide_flask));
   run(&machine, 1);
+
+  teach(&machine, "Wine bottle again", wine_bottle_again, COUNT(wine_bottle_again));
 
   cam_drop_Cam(&machine.cam);
   return 0;

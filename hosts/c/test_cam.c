@@ -137,6 +137,15 @@ static void test_a_million_points(cam_Cam *cam) {
   // The wave's top speed is 40 mm for each radian.
   EXPECT(is_near(teach(cam, points, COUNT), arm.max_speed / 40 * 60 / (2 * M_PI)));
   for (int i = 0; i < COUNT; i++) EXPECT(follow(cam, points[i].angle, 1).position == points[i].position);
+
+  // Only the last gap of the revolution is short, once the point before 0 has moved toward it.
+  cam_Limits limits = arm;
+  limits.least_gap = 360.0 / COUNT;
+  EXPECT(cam_Cam_teach(cam, (cam_PointSlice){points, COUNT}, &limits).kind == cam_F64OrRefusal_ok);
+  points[1].angle /= 2;
+  cam_F64OrRefusal answer = cam_Cam_teach(cam, (cam_PointSlice){points, COUNT}, &limits);
+  EXPECT(answer.kind == cam_F64OrRefusal_failed && answer.failed.kind == cam_Refusal_too_close);
+  EXPECT(answer.failed.too_close.first_angle == 360 + points[1].angle);
   free(points);
 }
 

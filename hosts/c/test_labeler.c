@@ -8,7 +8,7 @@
 // This one's sharpest bend comes just as the shaft reaches its full speed.
 static void test_speeding_up(void) {
   const cam_Point bottle[] = {{20, 25}, {70, 40}, {170, 45}, {210, 95}};
-  Machine machine = {0};
+  Machine machine = {.limits = arm};
   cam_Cam_new(&machine.cam);
   teach(&machine, "Bottle", bottle, COUNT(bottle));
   run(&machine, 1);
@@ -28,7 +28,8 @@ static void test_gliding_to_the_ends_of_the_travel(void) {
 // Each bottle starts wherever the last one stopped. Some are refused, some can only crawl, and some
 // could go faster than the motor.
 static void test_any_run_of_bottles(void) {
-  Machine machine = {0};
+  Machine machine = {.limits = arm};
+  machine.limits.least_gap = 0;  // The sample's own would refuse the most crowded bottles.
   cam_Cam_new(&machine.cam);
   double slowest = INFINITY, fastest = 0;
   for (int round = 0; round < 3000; round++) {
