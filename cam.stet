@@ -79,7 +79,7 @@ export fn Cam.teach(edit self, points: [Point], limits: Limits) -> F64 fails Ref
     is_smooth(profile.curve, in_shaft_order(points))
   }
 
-  // No place is taught twice, a little way apart, on a curve that the arm follows.
+  // The arm never follows a curve with a repeat that the least gap could have caught.
   claim if succeeds {
     every a in points {
       every b in points { are_one_or_apart(a, b, limits.least_gap) }
