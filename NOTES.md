@@ -11,6 +11,9 @@ None.
 6. No number that the firmware passes crashes it, and the control loop's call never allocates memory.
 7. A list is refused as too close exactly when two of its neighbors are, wherever on the shaft they lie and in whatever order I taught them, unless an earlier reason applies.
 8. The least gap only ever refuses. A list that it lets through gives the same curve and speed as with a least gap of 0.
+9. In a dwell the arm stands exactly still, and it never goes past that position on its way in or out.
+
+All of these hold with dwells or without.
 
 ## Other rules
 - Points may come in any order, and angles may be negative or past 360. One point is enough, and holds the arm still.
@@ -18,7 +21,7 @@ None.
 - Each curve comes with its own limits, which stay in use with it if a later curve is refused.
 - The offending angle is where the curve goes furthest outside the travel, from 0 up to 360. It comes with the position there.
 - A curve may touch the ends of the travel. Between taught points, an overshoot of up to a billionth of a millimeter counts as rounding, and the arm is held at the end. A taught point gets no such allowance. On a travel of kilometers, rounding can use all of it up.
-- Two points at the same position don't mean that the arm stands still between them, as they may lie on either side of a peak. The spline swings past such points, so a dwell at the very end of the travel is usually refused. Teach it inside by at least the overshoot that's reported, which can be several millimeters.
+- Without dwells, two points at the same position don't mean that the arm stands still between them, as they may lie on either side of a peak. The spline swings past such points, so they're usually refused at the very end of the travel. To hold the arm there, teach a dwell.
 - The recommended speed is a billionth below the exact one. Rounding of angles can take off a little more, up to 3e-13 degrees divided by the narrowest gap between points. It's never above 1e9 rpm, which is the speed for an arm that never moves.
 - Positions, limits and shaft speeds beyond ±1e9 are refused, and so are speed and acceleration limits below 1e-9, and any number that isn't finite.
 - The firmware gives a least gap with the limits, from 0 to 180 degrees. Anything else is refused with a reason of its own, after the other limits are checked. An initializer that leaves it out gives 0, which checks nothing.
@@ -31,3 +34,17 @@ None.
 - The firmware sets aside the heap that README.md gives. There's no refusal for lack of memory, and no fixed limit on the number of points.
 - The answers and the recommended speed are for a steady shaft. The firmware leaves room for starting and stopping.
 - A shaft that's faster than recommended gets the true motion, which may break a limit, and no fault.
+
+## Other rules for dwells
+- A dwell runs forward from its start to its end, includes both, and may cross 0. Dwells may come in any order, with angles on any revolution. One is enough, with no points. No points and no dwells is refused as having no points.
+- In a dwell, the arm's speed and acceleration are exactly 0 at any shaft speed.
+- A dwell's neighbors are the nearest point or dwell outside it, on each side. Between the two, the arm stays on the neighbor's side of the dwell's position, apart from rounding. So a dwell may be at the very end of the travel.
+- If a neighbor has the dwell's own position, the arm stands still between them, as if the dwell reached that far.
+- From one dwell straight to the next, the arm moves one way only. For h mm in T seconds, its speed is at most 2h/T and its acceleration at most 2πh/T², apart from rounding, as on a cycloidal cam.
+- The arm flows through the points between dwells. The shape there was left to us: once a list has a dwell, the arm moves one way only from each point to the next. So it turns around exactly at a point, stands still between two at one position, and stops at no other.
+- After bad limits and bad points, the reasons come in this order: a bad dwell, dwells that overlap, a conflict, a pair that's too close, and an overshoot. Angles less than a billionth of a degree apart count as one in all of them.
+- A bad dwell has a number that would be bad in a point, or two ends that count as one. The refusal gives the index of the first, from 0.
+- Dwells that overlap or touch are refused whatever their positions, with both indexes, the lower first. Of several pairs, it may name any.
+- A point inside a dwell, at another position, is a conflict at that point's angle. One at the dwell's position can still conflict with another point, but is otherwise ignored.
+- For the least gap, a dwell's two ends count as taught points, and are neighbors of each other too.
+- A dwell's position gets no allowance for rounding. An overshoot names the point or the end of a dwell that's furthest outside the travel.
