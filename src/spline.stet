@@ -13,7 +13,7 @@ import ./smooth {
 import ./units { revolution }
 
 // The straight line from one point to the next.
-data Chord { width: F64, slope: F64 } where 1e-9 <= width <= 720.0
+pub data Chord { width: F64, slope: F64 } where 1e-9 <= width <= 720.0
 
 // Rounding errors are measured against a slope, in mm/degree, that no chord exceeds. Points are at
 // most 2e9 mm and at least 1e-9 degrees apart.
@@ -60,7 +60,7 @@ fn pose_from(point: CheckedPoint, chord: Chord, bend: F64, next_bend: F64) -> Po
   Pose { position: point.position, slope, bend }
 }
 
-fn chord_from(points: [CheckedPoint], index: Size) -> Chord {
+pub fn chord_from(points: [CheckedPoint], index: Size) -> Chord {
   require index < points.size
   proved require is_spaced(points)
 
