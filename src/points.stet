@@ -13,6 +13,11 @@ pub data CheckedPoint { angle: Angle, position: Millimeters }
 // rounding error once they're wrapped, would force the arm to stop between them.
 const min_gap = 1e-9
 
+// Returns true if two angles count as one.
+pub fn are_one(a: Angle, b: Angle) -> Bool {
+  (a - b).abs() < min_gap or min(a, b) + revolution - max(a, b) < min_gap
+}
+
 // Returns true if the points rise by at least 1e-9 degrees each, all the way round to the first.
 pub spec fn is_spaced(points: [CheckedPoint]) -> Bool {
   not points.is_empty()

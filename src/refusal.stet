@@ -1,6 +1,6 @@
 // Why a new curve wasn't accepted.
 pub type Refusal =
-  // The list of points is empty.
+  // There are no points, and no dwells.
   | no_points
   // The point at this index has a number that isn't finite, or a position beyond `max_magnitude`.
   | bad_point(Size)
@@ -19,6 +19,10 @@ pub type Refusal =
   // Two neighbors on the shaft are closer than the least gap. Of several such pairs, this is the
   // one whose first angle is lowest.
   | too_close(Neighbors)
+  // The dwell at this index has a number that would be bad in a point, or ends at the same angle.
+  | bad_dwell(Size)
+  // Two dwells overlap or touch.
+  | overlapping_dwells(Overlap)
 
 // Where a curve goes furthest outside the arm's travel. The angle is from 0 up to 360.
 pub data Overshoot { angle: F64, position: F64 }
@@ -26,3 +30,6 @@ pub data Overshoot { angle: F64, position: F64 }
 // Two taught angles, each from 0 up to 360, in the order that a shaft turning forward meets them.
 // So the second is the lower one if 0 lies between them.
 pub data Neighbors { first_angle: F64, second_angle: F64 }
+
+// The indexes of two dwells, of which the first is the lower.
+pub data Overlap { first_index: Size, second_index: Size }

@@ -1,0 +1,55 @@
+fn dwell(start_angle: F64, end_angle: F64, position: F64) -> Dwell {
+  Dwell { start_angle, end_angle, position }
+}
+
+const home = dwell(330.0, 30.0, 0.0)
+const press = dwell(150.0, 210.0, 100.0)
+
+fn overlap_in(dwells: [Dwell]) -> (Int, Int)? {
+  _ = ordered_dwells(dwells) catch Refusal.overlapping_dwells(pair) {
+    return (pair.first_index, pair.second_index)
+  }
+
+  none
+}
+
+test "dwells may be taught in any order, and on any revolution" {
+  ordered = ordered_dwells([dwell(-30.0, 390.0, 0.0), dwell(510.0, -150.0, 100.0)])
+  expect ordered.map(d => (d.start, d.end, d.position))
+    == [(150.0, 210.0, 100.0), (330.0, 30.0, 0.0)]
+}
+
+test "the first dwell with a bad number is refused, even if others overlap" {
+  bad = each(F64.nan(), F64.infinity(), -F64.infinity())
+  third = each(
+    dwell(bad, 60.0, 5.0),
+    dwell(40.0, bad, 5.0),
+    dwell(40.0, 60.0, bad),
+    dwell(40.0, 60.0, 2e9),
+  )
+
+  expect ordered_dwells([home, home, third, third]) fails :bad_dwell(2)
+}
+
+test "so is one whose ends count as one" {
+  (from, way) = (each(40.0, 0.0, -0.5e-9, 0.5e-9), each(1.0, -1.0))
+  expect ordered_dwells([
+    dwell(from, from + each(0.0, 360.0, 0.999e-9) * way, 5.0),
+  ]) fails :bad_dwell(0)
+  expect ordered_dwells([dwell(from, from + 1.001e-9 * way, 5.0)]) succeeds
+}
+
+test "dwells that overlap or touch are refused, with the lower index first" {
+  expect overlap_in([home, press, dwell(20.0, 60.0, 0.0)]) == (0, 2)
+  expect overlap_in([home, press, dwell(210.0, 250.0, 100.0)]) == (1, 2)
+  expect overlap_in([home, press, dwell(160.0, 170.0, 100.0)]) == (1, 2)
+  expect overlap_in([home, press, dwell(100.0, 250.0, 50.0)]) == (1, 2)
+  expect overlap_in([press, press]) == (0, 1)
+}
+
+test "dwells touch up to a billionth of a degree apart, and no further" {
+  end = each(90.0, 0.0, -0.5e-9)
+  first = dwell(end - 20.0, end, 1.0)
+  expect overlap_in([dwell(end + 0.999e-9, end + 20.0, 2.0), first]) == (0, 1)
+  expect overlap_in([dwell(end + 1.001e-9, end + 20.0, 2.0), first]) is none
+}
