@@ -73,6 +73,18 @@ pub fn in_shaft_order(taught: [Point]) -> List<CheckedPoint> fails Refusal {
 
   if taught.is_empty() { fail :no_points }
 
+  var points = checked_points(taught)
+
+  // This keeps the search short, by comparing the two lists while they're still in the same order.
+  prove has_conflict(points) == not are_valid(taught)
+
+  points.sort_by(point => point.angle)
+  check_repeats(points)
+  without_repeats(points)
+}
+
+// Returns the same points in the same order, each on the first revolution.
+pub fn checked_points(taught: [Point]) -> List<CheckedPoint> fails Refusal {
   var points = List<CheckedPoint>()
   for index, point in taught {
     invariant points.size == index
@@ -85,21 +97,16 @@ pub fn in_shaft_order(taught: [Point]) -> List<CheckedPoint> fails Refusal {
     points.push(CheckedPoint { angle, position })
   }
 
-  // This keeps the search short, by comparing the two lists while they're still in the same order.
-  prove has_conflict(points) == not are_valid(taught)
-
-  points.sort_by(point => point.angle)
-  check_repeats(points)
-  without_repeats(points)
+  points
 }
 
-spec fn is_sorted(points: [CheckedPoint]) -> Bool {
+pub spec fn is_sorted(points: [CheckedPoint]) -> Bool {
   every j in 0..points.size {
     every i in 0..j { points[i].angle <= points[j].angle }
   }
 }
 
-spec fn has_conflict(points: [CheckedPoint]) -> Bool {
+pub spec fn has_conflict(points: [CheckedPoint]) -> Bool {
   any a in points {
     any b in points {
       is_just_before(a.angle, b.angle) and a.position != b.position
@@ -109,7 +116,7 @@ spec fn has_conflict(points: [CheckedPoint]) -> Bool {
 
 // Fails if two points at one angle have different positions. A point can be near two others that
 // aren't near each other, so this has to see all of them, before any repeat is dropped.
-fn check_repeats(points: [CheckedPoint]) fails Refusal {
+pub fn check_repeats(points: [CheckedPoint]) fails Refusal {
   require not points.is_empty()
   proved require is_sorted(points)
 
@@ -173,7 +180,8 @@ fn check_same_position(point: CheckedPoint, repeat: CheckedPoint) fails Refusal 
   if repeat.position != point.position { fail :conflicting_points(point.angle) }
 }
 
-fn without_repeats(points: [CheckedPoint]) -> List<CheckedPoint> {
+// Keeps one point for each angle.
+pub fn without_repeats(points: [CheckedPoint]) -> List<CheckedPoint> {
   require not points.is_empty()
   proved require is_sorted(points) and not has_conflict(points)
 
