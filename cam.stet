@@ -4,18 +4,22 @@
 must not panic
 
 import ./src/curve { Curve }
+import ./src/dwells { Dwell, places_of }
 import ./src/extremes { cut_at_extremes }
 import ./src/gaps {
   are_one_or_apart, check_gaps, has_close_pair, is_lowest_close_pair, taught_points_are_apart,
 }
 import ./src/limits { CheckedLimits, Limits }
+import ./src/monotone
 import ./src/motion { Motion, Rpm, motion_at }
 import ./src/points { CheckedPoint, Point, are_valid, in_shaft_order, is_spaced, stands_for }
 import ./src/refusal { Refusal }
 import ./src/smooth { cubics_can_be_cut, cuts_are_cubics, is_smooth, steepness_of }
 import ./src/speed { fastest_rpm, keeps_to }
 import ./src/spline
-import ./src/travel { check_travel, held_inside, is_inside_travel, is_overshoot_of }
+import ./src/travel {
+  check_positions, check_travel, held_inside, is_inside_travel, is_overshoot_of,
+}
 import ./src/units { wrap_angle }
 
 // The bytes of heap that a cam needs, for each point of the longest list that it's taught. It
@@ -142,6 +146,27 @@ fn curve_through(points: [CheckedPoint], limits: CheckedLimits) -> Curve {
   curve = cut_at_extremes(fitted, limits)
   proof cuts_are_cubics(fitted, curve, 1000.0 * steepness_of(points))
   curve
+}
+
+// Does what `teach` does, and also holds the arm still in each dwell. They may be in any order, and
+// one is enough, with no points. If there's any, the arm moves one way only from each point or
+// dwell to the next.
+export fn Cam.teach_with_dwells(edit self, points: [Point], dwells: [Dwell], limits: Limits) -> F64
+    fails Refusal {
+  if dwells.is_empty() { return @teach(points, limits) }
+
+  checked_limits = limits.checked()
+  least_gap = limits.checked_least_gap()
+  places = places_of(points, dwells)
+  check_gaps(places, least_gap)
+  check_positions(places, checked_limits)
+
+  curve = cut_at_extremes(monotone.fit(places), checked_limits)
+  check_travel(curve, places, checked_limits)
+
+  max_rpm = fastest_rpm(curve, checked_limits)
+  @profile = Profile { curve, limits: checked_limits, max_rpm }
+  max_rpm
 }
 
 // Returns the recommended shaft speed, which is the fastest that the arm can follow, forward or

@@ -1,5 +1,5 @@
 import random
-import ./src/refusal { Neighbors, Overshoot }
+import ./src/refusal { Neighbors, Overlap, Overshoot }
 import ./tests/model { Model, Sketch, points_of }
 import ./tests/scatter { angles_between, scaled, scatter }
 
@@ -558,4 +558,170 @@ test "a list that the least gap lets through gets the same answer as with none" 
   if refusal_of(spaced, limits) is none {
     expect taught(spaced, with_gap) == taught(spaced, limits)
   }
+}
+
+fn dwell(start_angle: F64, end_angle: F64, position: F64) -> Dwell {
+  Dwell { start_angle, end_angle, position }
+}
+
+// Where the sample's arm picks up a label, and where it presses it on.
+const home = dwell(330.0, 30.0, 0.0)
+const press = dwell(150.0, 210.0, 100.0)
+
+fn dwelling(dwells: [Dwell], pairs: [(F64, F64)] = [], limits: Limits = labeler()) -> Cam {
+  var cam = Cam()
+  _ = cam.teach_with_dwells(points(pairs), dwells, limits)
+  cam
+}
+
+fn still_at(position: F64) -> Motion { Motion { position, speed: 0.0, acceleration: 0.0 } }
+
+// Returns the motion at 80 rpm, in 1,200 steps from one angle to the other.
+fn sweep(cam: Cam, from: F64, to: F64) -> List<Motion> {
+  List.filled_by(1201, i => cam.follow(from + (to - from) * F64(i) / 1200.0, 80.0))
+}
+
+fn stays_within(cam: Cam, low: F64, high: F64) -> Bool {
+  sweep(cam, 0.0, 360.0).all(motion => low <= motion.position <= high)
+}
+
+test "the arm stands exactly still in a dwell, and never falls on its way up to the next" {
+  (cam, rpm) = (dwelling([home, press]), each(80.0, -80.0))
+  expect recommended(cam) >= 89.99
+  for angle in [330.0, 359.9, 0.0, 30.0, -10.0] { expect cam.follow(angle, rpm) == still_at(0.0) }
+  for angle in [150.0, 180.0, 210.0, 540.0] { expect cam.follow(angle, rpm) == still_at(100.0) }
+  expect sweep(cam, 30.0, 150.0).map(motion => motion.position).is_sorted()
+}
+
+test "there's no jolt at either end of a dwell" {
+  angle = each(330.0 - 1e-6, 30.0 + 1e-6, 150.0 - 1e-6, 210.0 + 1e-6)
+  motion = dwelling([home, press]).follow(angle, 80.0)
+  expect motion.speed.abs() < 0.001 and motion.acceleration.abs() < 1.0
+}
+
+test "dwells in another order, on other revolutions, give the same answers" {
+  expect dwelling([dwell(510.0, -150.0, 100.0), dwell(-30.0, 390.0, 0.0)])
+    == dwelling([home, press])
+}
+
+test "a move between dwells is as fast as a cycloidal cam's, and may use all of the travel" {
+  cam = dwelling([dwell(0.0, 60.0, 10.0), dwell(150.0, 240.0, 100.0)])
+  expect recommended(cam) >= 74.99 and stays_within(cam, 10.0, 100.0)
+  expect recommended(dwelling([home, dwell(150.0, 210.0, 120.0)])) >= 74.99
+
+  weak = Limits { ..labeler(), max_acceleration: 5000.0 }
+  expect recommended(dwelling([home, press], [], weak)) >= 56.41
+}
+
+test "the arm flows through the points between dwells" {
+  cam = dwelling([home, press], [(90.0, 50.0), (270.0, 50.0)])
+  expect recommended(cam) >= 80.0
+  expect cam.follow(90.0, 80.0).position == 50.0 and cam.follow(90.0, 80.0).speed >= 500.0
+
+  arch = [(120.0, 85.0), (180.0, 105.0), (240.0, 85.0)]
+  from_home = dwelling([home], arch)
+  expect recommended(from_home) >= 80.0
+  for (angle, position) in arch { expect from_home.follow(angle, 80.0).position == position }
+}
+
+test "a slow approach or a slow start doesn't go past the dwell" {
+  cam = dwelling([home, press], [each((110.0, 98.0), (70.0, 2.0))])
+  expect recommended(cam) >= 50.0 and stays_within(cam, 0.0, 100.0)
+}
+
+test "a neighbor at a dwell's position is as if the dwell reached that far" {
+  cam = dwelling([home, press], [(50.0, 0.0)])
+  expect recommended(cam) >= 74.99
+  expect sweep(cam, 330.0, 410.0).all(motion => motion == still_at(0.0))
+
+  further = dwelling([home, press], [(40.0, 0.0), (50.0, 0.0)])
+  longer = dwelling([dwell(330.0, 50.0, 0.0), press])
+  expect sweep(cam, 0.0, 360.0) == sweep(longer, 0.0, 360.0)
+  expect sweep(further, 0.0, 360.0) == sweep(longer, 0.0, 360.0)
+}
+
+test "a point inside a dwell changes nothing at its position, and is a conflict at any other" {
+  inside = [(180.0, 100.0), (151.0, 100.0), (570.0, 100.0), (0.0, 0.0)]
+  expect dwelling([home, press], inside) == dwelling([home, press])
+  expect dwell_refusal([home, press], [(540.0, 99.0)]) == :conflicting_points(180.0)
+  expect dwell_refusal([home, press], [(30.0, 1.0)]) == :conflicting_points(30.0)
+}
+
+fn dwell_refusal(
+  dwells: [Dwell],
+  pairs: [(F64, F64)] = [],
+  limits: Limits = labeler(),
+) -> Refusal? {
+  _ = dwelling(dwells, pairs, limits) catch refusal { return refusal }
+  none
+}
+
+fn too_close(first_angle: F64, second_angle: F64) -> Refusal {
+  :too_close(Neighbors { first_angle, second_angle })
+}
+
+test "a dwell's ends are held to the least gap, from their neighbors and from each other" {
+  expect dwell_refusal([home, press], [(211.0, each(99.0, 100.0, 500.0))])
+    == too_close(210.0, 211.0)
+  expect dwell_refusal([home, dwell(31.0, 100.0, 50.0)]) == too_close(30.0, 31.0)
+  expect dwell_refusal([dwell(359.5, 0.5, 0.0), press]) == too_close(359.5, 0.5)
+  expect dwell_refusal([dwell(10.0, 9.0, 0.0)]) == too_close(9.0, 10.0)
+}
+
+fn overlap(first_index: Size, second_index: Size) -> Refusal {
+  :overlapping_dwells(Overlap { first_index, second_index })
+}
+
+test "a third dwell is refused if it overlaps another, even beside a conflict" {
+  expect dwell_refusal([home, press, dwell(20.0, 60.0, 0.0)]) == overlap(0, 2)
+  expect dwell_refusal([home, press, dwell(210.0, 250.0, 100.0)]) == overlap(1, 2)
+  expect dwell_refusal([home, press, dwell(160.0, 170.0, 100.0)]) == overlap(1, 2)
+  expect dwell_refusal([home, press, dwell(20.0, 60.0, 0.0)], [(540.0, 99.0)]) == overlap(0, 2)
+}
+
+test "a bad dwell is refused, after bad limits and bad points" {
+  bad = [
+    home,
+    press,
+    each(dwell(40.0, 400.0, 5.0), dwell(F64.nan(), 60.0, 5.0), dwell(40.0, 60.0, 2e9)),
+  ]
+  expect dwelling(bad) fails :bad_dwell(2)
+  expect dwelling(bad, [(F64.nan(), 5.0)]) fails :bad_point(0)
+  expect dwelling(bad, [(F64.nan(), 5.0)], labeler(-1.0)) fails :bad_least_gap
+  expect dwelling(bad, [], Limits { ..labeler(-1.0), max_speed: 0.0 }) fails :bad_max_speed
+}
+
+test "a dwell outside the travel is an overshoot inside that dwell, and changes nothing" {
+  var cam = taught(wine, labeler())
+  position = each(121.0, just_beyond(120.0), -5e-324)
+  dwells = [home, dwell(150.0, 210.0, position)]
+  expect dwell_refusal(dwells) == :overshoot(Overshoot { angle: 150.0, position })
+  expect cam.teach_with_dwells([], dwells, labeler()) fails :overshoot(_)
+
+  motion = cam.follow(90.0, 100.0)
+  expect recommended(cam).to_fixed(1) == "150.0"
+  expect motion.position.is_near(57.5, 1e-9) and motion.speed.is_near(600.0, 1e-9)
+}
+
+test "of the points and dwells that are outside the travel, the furthest is named" {
+  expect dwell_refusal([home, dwell(150.0, 210.0, 121.0)], [(90.0, 122.0), (-90.0, -3.0)])
+    == :overshoot(Overshoot { angle: 270.0, position: -3.0 })
+}
+
+test "dwells at one position hold the arm there all the way round" {
+  cam = if each(false, true) {
+    dwelling([press])
+  } else {
+    dwelling([press, dwell(300.0, 20.0, 100.0)])
+  }
+
+  expect recommended(cam) == 1e9
+  expect sweep(cam, 0.0, 360.0).all(motion => motion == still_at(100.0))
+}
+
+test "with no dwells, the new way to teach is the old way" {
+  var cam = Cam()
+  expect cam.teach_with_dwells(wine, [], labeler()) == recommended(taught(wine, labeler()))
+  expect cam == taught(wine, labeler())
+  expect dwelling([]) fails :no_points
 }

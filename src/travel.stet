@@ -79,6 +79,15 @@ pub fn check_travel(curve: Curve, points: [CheckedPoint], limits: CheckedLimits)
   }
 }
 
+// Fails with the point that's furthest outside the travel, if any is. On a curve that never swings
+// past its points, that's the overshoot, though rounding can put a knot beside it just as far out.
+pub fn check_positions(points: [CheckedPoint], limits: CheckedLimits) fails Refusal {
+  worst = points.max_by(point => distance_outside(point.position, limits)) else return
+  if distance_outside(worst.position, limits) > 0.0 {
+    fail :overshoot(Overshoot { angle: worst.angle, position: worst.position })
+  }
+}
+
 // Removes the rounding error that `check_travel` allows.
 pub fn held_inside(position: F64, limits: CheckedLimits) -> F64 {
   proved require limits.min_position - 1e-9 <= position <= limits.max_position + 1e-9
