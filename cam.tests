@@ -1,5 +1,7 @@
+import math { pi }
 import random
 import ./src/refusal { Neighbors, Overlap, Overshoot }
+import ./tests/dial { Dial, all_marks, degrees_per_mark, marks }
 import ./tests/model { Model, Sketch, points_of }
 import ./tests/scatter { angles_between, scaled, scatter }
 
@@ -724,4 +726,159 @@ test "with no dwells, the new way to teach is the old way" {
   expect cam.teach_with_dwells(wine, [], labeler()) == recommended(taught(wine, labeler()))
   expect cam == taught(wine, labeler())
   expect dwelling([]) fails :no_points
+}
+
+fn angle_of(mark: Int) -> F64 { F64(mark) * degrees_per_mark }
+
+// Teaches a dial's points and dwells, on several revolutions.
+fn dialed(dial: Dial, limits: Limits) -> Cam {
+  dwelling(
+    dial.dwells.map(
+      d => dwell(angle_of(d.start - marks), angle_of(d.end + marks), F64(d.position))
+    ),
+    dial.points.map(p => (angle_of(p.mark + marks * (p.position % 3 - 1)), F64(p.position))),
+    limits,
+  )
+}
+
+fn dial_refusal(dial: Dial, limits: Limits) -> Refusal? {
+  _ = dialed(dial, limits) catch refusal { return refusal }
+  none
+}
+
+test "dwells are refused just when the model says, and for its reason" (seed: Int) {
+  (dial, least_marks) = (Dial.drawn(seed), each(0, 2))
+  refusal = dial_refusal(dial, labeler(angle_of(least_marks)))
+  if dial.dwells.find_where(d => d.start == d.end) is some(index) {
+    expect refusal == :bad_dwell(index)
+  } else if dial.has_overlap() {
+    expect refusal is some(:overlapping_dwells(pair))
+      and dial.overlap(pair.first_index, pair.second_index)
+  } else if all_marks().any(mark => dial.has_conflict_at(mark)) {
+    expect all_marks()
+      .any(mark => dial.has_conflict_at(mark) and refusal == :conflicting_points(angle_of(mark)))
+  } else if dial.neighbors().first_where(((a, b)) => b - a < least_marks) is some((from, to)) {
+    expect refusal == too_close(angle_of(from), angle_of(to % marks))
+  } else {
+    expect refusal is none
+  }
+}
+
+test "between any two neighbors, the arm moves as the model says it may" (seed: Int) {
+  dial = Dial.drawn(seed)
+  cam = dialed(dial, labeler(0.0)) catch _ { return }  // The test above checks the refusals.
+  for (from, to) in dial.neighbors() {
+    (start, end) = (F64(dial.positions_at(from)[0]), F64(dial.positions_at(to % marks)[0]))
+    is_straight = dial.dwells_at(from) and dial.dwells_at(to % marks)
+    (rise, seconds) = ((end - start).abs(), angle_of(to - from) / 480.0)
+    expect cam.follow(angle_of(from), 80.0).position == start
+
+    for step in 0..=50 {
+      motion = cam.follow(angle_of(from) + angle_of(to - from) * F64(step) / 50.0, 80.0)
+      if start == end { expect motion == still_at(start) }
+      expect min(start, end) - 1e-13 <= motion.position <= max(start, end) + 1e-13
+      expect motion.speed * (end - start) >= -1e-9
+      if is_straight {
+        expect motion.speed.abs() <= 2.0 * rise / seconds
+        expect motion.acceleration.abs() <= 2.0 * pi * rise / (seconds * seconds)
+      }
+    }
+  }
+}
+
+// Teaches rising points, apart from some pairs in a row, which become the ends of dwells.
+fn with_some_dwells(drawn: [Point], seed: Int, limits: Limits) -> Cam {
+  var rng = random.new(seed), dwells = List<Dwell>(), others = List<(F64, F64)>()
+  for pair in drawn.chunks(2) {
+    if pair is [from, to] and (dwells.is_empty() or rng.chance(0.4)) {
+      dwells.push(dwell(from.angle, to.angle, from.position))
+    } else {
+      others.extend(pair.map(point => (point.angle, point.position)))
+    }
+  }
+
+  dwelling(dwells, others, limits)
+}
+
+fn knot_angles(cam: Cam) -> List<F64> {
+  (cam.profile else panic("it was taught")).curve.knots.map(knot => knot.angle)
+}
+
+test "among crowded dwells, the motion that's returned is the one that the positions make" (
+  seed: Int,
+) {
+  cam = with_some_dwells(scaled(scatter(seed, 40, each(0.5, 1e-9)), 100.0), seed, roomy)
+
+  // These angles are on the first revolution, so that no rounding comes from wrapping them.
+  knots = knot_angles(cam).filter(angle => angle < 360.0)
+  for i in 1..knots.size {
+    middle = (knots[i - 1] + knots[i]) / 2.0
+    for (a, b) in [(knots[i - 1], middle), (middle, knots[i])] {
+      (from, to, time) = (cam.follow(a, 1.0 / 6.0), cam.follow(b, 1.0 / 6.0), b - a)
+      nearby = knots[max(i - 4, 0)..min(i + 4, knots.size)]
+      top_speed = largest(nearby.map(angle => cam.follow(angle, 1.0 / 6.0).speed))
+      gain = time * (from.acceleration + to.acceleration) / 2.0
+      distance = time * (from.speed + to.speed) / 2.0
+        - time * time * (to.acceleration - from.acceleration) / 12.0
+      expect (to.speed - from.speed).is_near(gain, 1e-12 * top_speed)
+      expect (to.position - from.position).is_near(distance, 1e-12 * 100.0)
+    }
+  }
+}
+
+test "with dwells, the arm just reaches a limit at the recommended speed" (seed: Int) {
+  least_gap = each(0.5, 1e-3, 1e-9)
+  limits = Limits { ..roomy, max_speed: each(1e-3, 1e9), max_acceleration: 1e6 }
+  cam = with_some_dwells(scaled(scatter(seed, 40, least_gap), 100.0), seed, limits)
+  if recommended(cam) == 1e9 { return }
+
+  motions = knot_angles(cam).map(angle => cam.follow(angle, recommended(cam)))
+  speed = largest(motions.map(motion => motion.speed)) / limits.max_speed
+  acceleration = largest(motions.map(motion => motion.acceleration)) / limits.max_acceleration
+  shortfall = 1.0 - 1e-9 - max(speed, acceleration.sqrt())
+  expect -1e-14 <= shortfall <= 1e-14 + 3e-13 / least_gap
+}
+
+test "dwells and points may be at the very ends of a travel of any length" (seed: Int) {
+  (low, high) = each(
+    (0.0, 120.0),
+    (0.1, 100.3),
+    (-1e6, 1e6),
+    (0.0, 1e9),
+    (16_777_216.0, 16_777_216.5),
+    (-1e9, 1e9),
+    (1e9 - 1.0, 1e9),
+  )
+  drawn = scatter(seed, 12, each(0.5, 1e-9)).map(point => Point {
+    ..point,
+    position: (low + (high - low) * (0.5 + point.position)).clamp(low, high),
+  })
+
+  cam = with_some_dwells(drawn, seed, travel(low, high))
+  expect knot_angles(cam).size <= 14 * drawn.size
+}
+
+test "awkward dwells are either refused or followed safely" (
+  picks: List<(u8, u8, u8)>,
+  is_slow: Bool,
+) {
+  angles = picks.map(pick => awkward_angles[pick.0 % awkward_angles.size])
+  ends = picks.map(pick => awkward_angles[pick.1 % awkward_angles.size])
+  positions = picks.map(pick => awkward_positions[pick.2 % awkward_positions.size])
+  dwells = List.filled_by(min(picks.size, each(1, 2)), i => dwell(angles[i], ends[i], positions[i]))
+  pairs = List.filled_by(min(picks.size, 4), i => (angles[i], positions[i]))
+
+  rate = if is_slow { 1e-9 } else { 1e9 }
+  limits = Limits { ..travel(-1e9, 1e9), max_speed: rate, max_acceleration: rate }
+  cam = dwelling(dwells, pairs, limits) catch refusal {
+    expect refusal is :no_points | :bad_dwell(_) | :overlapping_dwells(_) | :conflicting_points(_)
+    return
+  }
+
+  for d in dwells { expect cam.follow(d.end_angle, 1e9) == still_at(d.position) }
+  for angle in knot_angles(cam) + [5e-10, 90.0, 270.0] {
+    motion = cam.follow(angle, -recommended(cam))
+    expect motion.speed.abs() <= rate and motion.acceleration.abs() <= rate
+    expect cam.follow(angle, 1e9).acceleration.is_finite()
+  }
 }
