@@ -26,6 +26,12 @@ import ./src/units { wrap_angle }
 // covers the curve in use and a new one, but not what the allocator itself adds or wastes.
 export const heap_per_point = 400
 
+// A cam that's ever taught a dwell needs this many instead, for each point of its largest list.
+export const heap_per_point_with_dwells = 1100
+
+// It also needs this many for each dwell of that list.
+export const heap_per_dwell = 2200
+
 // The curve that the arm follows, once one has been accepted.
 pub type Cam { profile: Profile? = none }
 

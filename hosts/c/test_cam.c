@@ -149,6 +149,58 @@ static void test_a_million_points(cam_Cam *cam) {
   free(points);
 }
 
+static cam_F64OrRefusal teach_dwells(cam_Cam *cam, const cam_Dwell *dwells, size_t count) {
+  return cam_Cam_teach_with_dwells(cam, (cam_PointSlice){NULL, 0}, (cam_DwellSlice){dwells, count}, &arm);
+}
+
+static bool is_still_at(cam_Motion motion, double position) {
+  return motion.position == position && motion.speed == 0 && motion.acceleration == 0;
+}
+
+static void test_dwells(cam_Cam *cam) {
+  cam_Dwell dwells[] = {{.start_angle = 330, .end_angle = 30, .position = 0}, {150, 210, 90}, {20, 60, 0}};
+  EXPECT(teach_dwells(cam, dwells, 2).kind == cam_F64OrRefusal_ok);
+
+  cam_F64OrRefusal answer = teach_dwells(cam, dwells, 3);
+  EXPECT(answer.kind == cam_F64OrRefusal_failed && answer.failed.kind == cam_Refusal_overlapping_dwells);
+  EXPECT(answer.failed.overlapping_dwells.first_index == 0);
+  EXPECT(answer.failed.overlapping_dwells.second_index == 2);
+
+  dwells[1].position = NAN;
+  answer = teach_dwells(cam, dwells, 3);
+  EXPECT(answer.kind == cam_F64OrRefusal_failed && answer.failed.kind == cam_Refusal_bad_dwell);
+  EXPECT(answer.failed.bad_dwell == 1);
+
+  answer = teach_dwells(cam, NULL, 0);
+  EXPECT(answer.kind == cam_F64OrRefusal_failed && answer.failed.kind == cam_Refusal_no_points);
+  EXPECT(is_still_at(follow(cam, -10, 80), 0) && is_still_at(follow(cam, 540, -80), 90));
+}
+
+// They're taught backward. Every other point is in a dwell, and the rest are between two.
+static void test_a_million_dwells(cam_Cam *cam) {
+  enum { COUNT = 1000000 };
+  cam_Dwell *dwells = malloc(COUNT * sizeof *dwells);
+  cam_Point *points = malloc(COUNT * sizeof *points);
+  EXPECT(dwells && points);
+  double step = 360.0 / COUNT;
+  for (int i = 0; i < COUNT; i++) {
+    dwells[i] = (cam_Dwell){-step * i, -step * (i - 0.5), i % 2 ? 90 : 0};
+    points[i] = i % 2 ? (cam_Point){-step * (i - 0.25), 90} : (cam_Point){-step * (i - 0.75), 40};
+  }
+
+  cam_F64OrRefusal answer =
+    cam_Cam_teach_with_dwells(cam, (cam_PointSlice){points, COUNT}, (cam_DwellSlice){dwells, COUNT}, &arm);
+  EXPECT(answer.kind == cam_F64OrRefusal_ok);
+  for (int i = 0; i < COUNT; i++) {
+    EXPECT(is_still_at(follow(cam, dwells[i].start_angle, 1), dwells[i].position));
+    EXPECT(is_still_at(follow(cam, dwells[i].end_angle, 1), dwells[i].position));
+    EXPECT(follow(cam, points[i].angle, 1).position == points[i].position);
+  }
+
+  free(dwells);
+  free(points);
+}
+
 static void run(void (*test)(cam_Cam *)) {
   cam_Cam cam;
   cam_Cam_new(&cam);
@@ -165,5 +217,7 @@ int main(void) {
   run(test_the_recommended_speed);
   run(test_the_measured_motion);
   run(test_a_million_points);
+  run(test_dwells);
+  run(test_a_million_dwells);
   puts("The C tests passed.");
 }

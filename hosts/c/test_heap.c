@@ -117,6 +117,41 @@ static void test_any_run_of_curves(size_t most_points) {
   free(points);
 }
 
+// A curve with dwells needs the most when moves and rests alternate, at the ends of the travel.
+static void test_any_run_of_dwells(size_t most_points, size_t most_dwells) {
+  cam_Point *points = malloc((most_points + 1) * sizeof *points);
+  cam_Dwell *dwells = malloc(most_dwells * sizeof *dwells);
+  EXPECT(points && dwells);
+
+  heap_size = cam_heap_per_point_with_dwells * most_points + cam_heap_per_dwell * most_dwells;
+  cam_Cam cam;
+  cam_Cam_new(&cam);
+  int accepted = 0;
+  for (int round = 0; round < 20; round++) {
+    size_t dwell_count = round % 5 == 4 ? lrand48() % most_dwells : most_dwells;
+    int shape = lrand48() % 6;
+    for (size_t i = 0; i < dwell_count; i++) {
+      double start = 180.0 * i / dwell_count, end = start + 170.0 * drand48() / dwell_count;
+      dwells[i] = (cam_Dwell){start, end, draw_position(shape, i, start)};
+    }
+
+    for (size_t i = 0; i < most_points; i++) {
+      double angle = 180 + 180 * (i + 0.9 * drand48()) / most_points;
+      points[i] = (cam_Point){angle, shape == 5 ? i / 2 % 2 * 120 : draw_position(shape, i, angle)};
+    }
+
+    cam_PointSlice point_slice = {points, most_points};
+    cam_DwellSlice dwell_slice = {dwells, dwell_count};
+    accepted += cam_Cam_teach_with_dwells(&cam, point_slice, dwell_slice, &arm).kind == cam_F64OrRefusal_ok;
+  }
+
+  EXPECT(accepted >= 15);
+  cam_drop_Cam(&cam);
+  EXPECT(heap_used == 0);
+  free(points);
+  free(dwells);
+}
+
 int main(void) {
   static const cam_Allocator allocator = {
     .allocate = allocate, .allocate_zeros = allocate, .resize = resize, .release = release,
@@ -127,5 +162,11 @@ int main(void) {
 
   srand48(1);
   for (size_t count = 1; count < 20000; count += 1 + count / 8) test_any_run_of_curves(count);
+  for (size_t count = 1; count < 20000; count += 1 + count / 4) {
+    test_any_run_of_dwells(0, count);
+    test_any_run_of_dwells(count, 1);
+    test_any_run_of_dwells(count, 1 + count / 3);
+  }
+
   puts("The heap tests passed.");
 }
