@@ -36,6 +36,11 @@ static const cam_Point wine_bottle_again[] = {
   {0, 10}, {60, 30}, {120, 85}, {180, 105}, {240, 85}, {300, 30}, {420.1, 30},
 };
 
+// The arm stands at 0 mm while it picks up a label, and at 100 mm while it presses it on. Each
+// dwell is a start angle, an end angle and a position. The point slows the arm near the bottle.
+static const cam_Dwell beer_bottle_dwells[] = {{330, 30, 0}, {150, 210, 100}};
+static const cam_Point beer_bottle[] = {{120, 90}};
+
 typedef struct {
   double angle;
   double rpm;
@@ -150,6 +155,13 @@ static void print_refusal(cam_Refusal refusal) {
       printf("the points at %.3f and %.3f degrees are too close\n", refusal.too_close.first_angle,
              refusal.too_close.second_angle);
       break;
+    case cam_Refusal_bad_dwell:
+      printf("dwell %d is out of range, or ends where it starts\n", (int)refusal.bad_dwell + 1);
+      break;
+    case cam_Refusal_overlapping_dwells:
+      printf("dwells %d and %d overlap\n", (int)refusal.overlapping_dwells.first_index + 1,
+             (int)refusal.overlapping_dwells.second_index + 1);
+      break;
   }
 }
 
@@ -170,11 +182,9 @@ static void glide(Servo *servo, double to) {
   move_for_one_tick(servo, to);  // It's at rest once it has stayed there for a tick.
 }
 
-// A new curve takes over at once, and puts the arm somewhere else. So call this only while the
-// shaft is stopped, and it brings the arm there before the control loop runs again.
-static void teach(Machine *machine, const char *bottle, const cam_Point *points, size_t count) {
-  cam_F64OrRefusal answer =
-    cam_Cam_teach(&machine->cam, (cam_PointSlice){points, count}, &machine->limits);
+// A new curve takes over at once, and puts the arm somewhere else. So teach only while the shaft is
+// stopped, and this brings the arm there before the control loop runs again.
+static void finish_teaching(Machine *machine, const char *bottle, cam_F64OrRefusal answer) {
   if (answer.kind == cam_F64OrRefusal_ok) {
     printf("%s: accepted, up to %.1f rpm\n", bottle, answer.ok);
     glide(&machine->servo, follow(machine).position);
@@ -182,6 +192,17 @@ static void teach(Machine *machine, const char *bottle, const cam_Point *points,
     printf("%s: refused, ", bottle);
     print_refusal(answer.failed);
   }
+}
+
+static void teach(Machine *machine, const char *bottle, const cam_Point *points, size_t count) {
+  cam_PointSlice slice = {points, count};
+  finish_teaching(machine, bottle, cam_Cam_teach(&machine->cam, slice, &machine->limits));
+}
+
+static void teach_with_dwells(Machine *machine, const char *bottle, cam_PointSlice points,
+                              cam_DwellSlice dwells) {
+  finish_teaching(machine, bottle,
+                  cam_Cam_teach_with_dwells(&machine->cam, points, dwells, &machine->limits));
 }
 
 int main(void) {
@@ -200,6 +221,10 @@ int main(void) {
   run(&machine, 1);
 
   teach(&machine, "Wine bottle again", wine_bottle_again, COUNT(wine_bottle_again));
+
+  teach_with_dwells(&machine, "Beer bottle", (cam_PointSlice){beer_bottle, COUNT(beer_bottle)},
+                    (cam_DwellSlice){beer_bottle_dwells, COUNT(beer_bottle_dwells)});
+  run(&machine, 1);
 
   cam_drop_Cam(&machine.cam);
   return 0;

@@ -6,3 +6,5 @@ Square jar: accepted, up to 75.8 rpm
 Wide flask: refused, the arm would reach 133.8 mm at 178.4 degrees
   at 74.3 rpm: 13.9 to 96.3 mm, up to 509 mm/s and 14398 mm/s^2
 Wine bottle again: refused, the points at 60.000 and 60.100 degrees are too close
+Beer bottle: accepted, up to 81.0 rpm
+  at 79.3 rpm: 0.0 to 100.0 mm, up to 773 mm/s and 14402 mm/s^2

@@ -52,9 +52,34 @@ static void test_any_run_of_bottles(void) {
   cam_drop_Cam(&machine.cam);
 }
 
+// Each sector of the shaft gets a dwell or a point, which is often at an end of the travel.
+static void test_any_run_of_bottles_with_dwells(void) {
+  Machine machine = {.limits = arm};
+  cam_Cam_new(&machine.cam);
+  for (int round = 0; round < 1000; round++) {
+    cam_Point points[12];
+    cam_Dwell dwells[COUNT(points)];
+    size_t sectors = 1 + lrand48() % COUNT(points), point_count = 0, dwell_count = 0;
+    double turned_by = 360 * drand48(), width = 360.0 / sectors;
+    for (size_t i = 0; i < sectors; i++) {
+      double angle = turned_by + width * i, position = fmin(fmax(180 * drand48() - 30, 0), 120);
+      if (i > 0 && lrand48() % 2) points[point_count++] = (cam_Point){angle, position};
+      else dwells[dwell_count++] = (cam_Dwell){angle, angle + width * (0.1 + 0.8 * drand48()), position};
+    }
+
+    teach_with_dwells(&machine, "Bottle", (cam_PointSlice){points, point_count},
+                      (cam_DwellSlice){dwells, dwell_count});
+    EXPECT(cam_Cam_follow(&machine.cam, turned_by, 1).ok.position == dwells[0].position);
+    run(&machine, round % 3 ? 1 : -1);
+  }
+
+  cam_drop_Cam(&machine.cam);
+}
+
 int main(void) {
   srand48(1);
   test_any_run_of_bottles();
+  test_any_run_of_bottles_with_dwells();
   test_speeding_up();
   test_gliding_to_the_ends_of_the_travel();
 }
