@@ -76,7 +76,7 @@ pub spec fn is_smooth(curve: Curve, points: [CheckedPoint]) -> Bool {
 
 pub spec fn has_no_sliver(curve: Curve) -> Bool {
   every i in 0..curve.knots.size {
-    curve.piece(i).end.angle - curve.piece(i).start.angle >= 1e-9
+    curve.piece(i).end.angle - curve.piece(i).start.angle >= 1e-10
   }
 }
 

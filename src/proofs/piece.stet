@@ -21,7 +21,7 @@ spec fn Piece.fraction_at(self, angle: F64) -> F64 {
 // If a piece's ends are those of a cubic, so are its poses at any two angles. So all the way along
 // it, the slope is the position's rate of change, and the bend is the slope's.
 pub proof fn poses_lead_on(piece: Piece, from: F64, to: F64, size: Extent) {
-  require is_cubic(piece, size), piece.end.angle - piece.start.angle >= 1e-9
+  require is_cubic(piece, size), piece.end.angle - piece.start.angle >= 1e-10
   require piece.start.angle <= from <= to <= piece.end.angle
 
   spec (first, second) = (piece.pose_at(from), piece.pose_at(to))
@@ -52,7 +52,7 @@ proof fn is_well_within(position: F64, slope: F64, m: Extent) {
 
 // So a part that's cut from it is a cubic too.
 pub proof fn part_is_cubic(piece: Piece, cut: Piece, size: Extent) {
-  require is_cubic(piece, size), piece.end.angle - piece.start.angle >= 1e-9
+  require is_cubic(piece, size), piece.end.angle - piece.start.angle >= 1e-10
   require piece.has_on_it(cut.start), piece.has_on_it(cut.end)
 
   claim is_cubic(cut, 300.0 * size)
@@ -63,7 +63,7 @@ pub proof fn part_is_cubic(piece: Piece, cut: Piece, size: Extent) {
 proof fn pose_is_on_cubic(piece: Piece, angle: F64, m: Extent) {
   spec c = piece.as_cubic()
 
-  require is_cubic(piece, m), c.w >= 1e-9, piece.start.angle <= angle <= piece.end.angle
+  require is_cubic(piece, m), c.w >= 1e-10, piece.start.angle <= angle <= piece.end.angle
 
   spec t = piece.fraction_at(angle)
   spec pose = piece.pose_at(angle)
@@ -93,7 +93,7 @@ proof fn pose_is_on_cubic(piece: Piece, angle: F64, m: Extent) {
 }
 
 proof fn blend_is_mix(a: Control, b: Control, t: Fraction, m: F64) {
-  require 1e-30 <= m <= 1e35, a.abs() <= m, b.abs() <= m
+  require 1e-30 <= m <= 1e36, a.abs() <= m, b.abs() <= m
 
   claim blend(a, b, t).abs() <= m
   claim near(blend(a, b, t), mix(a, b, t), 2e-15 * m)

@@ -3,7 +3,7 @@
 
 pub type Bound = F64 where 1e-30 <= it <= 1e30
 pub type Fraction = F64 where 0.0 <= it <= 1.0
-pub type Width = F64 where 1e-9 <= it <= 720.0
+pub type Width = F64 where 1e-10 <= it <= 720.0
 
 type Slack = F64 where 1e-16 <= it <= 1e-6
 
@@ -82,7 +82,7 @@ proof fn mix_within(a: F64, b: F64, t: Fraction, bound: F64) {
 }
 
 pub proof fn mix_is_nearly_between(a: F64, b: F64, t: Fraction, m: F64) {
-  require 1e-30 <= m <= 1e35, a.abs() <= m, b.abs() <= m
+  require 1e-30 <= m <= 1e36, a.abs() <= m, b.abs() <= m
 
   claim near(mix(a, b, t).clamp(min(a, b), max(a, b)), mix(a, b, t), 2e-15 * m)
   claim if t == 0.0 { near(a, mix(a, b, t), 2e-15 * m) }

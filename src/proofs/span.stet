@@ -15,7 +15,7 @@ pub spec fn spans(d: F64, h: F64, w: F64) -> Bool {
 pub proof fn fractions_span(start: F64, from: F64, to: F64, end: F64) {
   spec w = end - start
 
-  require 0.0 <= start <= from <= to <= end <= 720.0, w >= 1e-9
+  require 0.0 <= start <= from <= to <= end <= 720.0, w >= 1e-10
 
   claim spans(to - from, (to - start) / w - (from - start) / w, w)
 

@@ -14,7 +14,7 @@ pub type Extent = F64 where 1e-27 <= it <= 1e25
 pub spec data Cubic { w: F64, p: F64, s: F64, u: F64, v: F64 }
 
 pub spec fn Cubic.is_within(self, m: F64) -> Bool {
-  1e-9 <= @w <= 720.0
+  1e-10 <= @w <= 720.0
     and @p.abs() <= 360.0 * m
     and @s.abs() <= m
     and @u.abs() <= m
@@ -47,7 +47,7 @@ pub spec fn mix_of_three(a: F64, b: F64, c: F64, t: F64) -> F64 {
 }
 
 pub proof fn unweighted(w: Width, x: F64, m: Extent) {
-  require x.abs() <= 1e35, (w * x).abs() <= m
+  require x.abs() <= 1e36, (w * x).abs() <= m
   claim x.abs() <= 1.01 * m / w
 }
 
