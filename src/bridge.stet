@@ -1,27 +1,78 @@
 // Leads from any pose to any other without a jolt. One cubic can't match the position, slope and
 // bend at both of its ends, but three in a row can.
 
-import ./piece { Knot, Pose }
+part proofs/bridge
+
+import ./piece { Knot, Piece, Pose }
+import ./smooth { is_cubic, is_no_larger, leads_to }
+
+// A slope, in mm/degree, that rounding errors are measured against.
+pub type Scale = F64 where 1e-30 <= it <= 2.1e18
+
+// Returns true if two knots are far enough apart for a bridge, and aren't large beside `scale`.
+pub spec fn can_bridge(from: Knot, to: Knot, scale: F64) -> Bool {
+  width = to.angle - from.angle
+  width >= 4.9e-10
+    and is_moderate(from.pose, width, scale)
+    and is_moderate(to.pose, width, scale)
+    and (to.pose.position - from.pose.position).abs() <= 2.5 * scale * width
+}
+
+pub spec fn is_moderate(pose: Pose, width: F64, scale: F64) -> Bool {
+  pose.position.abs() <= 400.0 * scale
+    and pose.slope.abs() <= 2.0 * scale
+    and pose.bend.abs() <= 20.0 * scale / width
+}
+
+// Returns true if one cubic leads from a knot to a later one, and isn't a sliver.
+pub spec fn are_joined(start: Knot, end: Knot, scale: F64) -> Bool {
+  start.angle < end.angle
+    and end.angle - start.angle >= 1e-10
+    and is_cubic(Piece { start, end }, 1000.0 * scale)
+}
 
 // Returns the two knots that go between `from` and `to`, a quarter of the way in from each.
-pub fn bridge(from: Knot, to: Knot) -> [Knot; 2] {
+pub fn bridge(from: Knot, to: Knot, scale: ProofOnly<Scale>) -> [Knot; 2] {
+  proved require can_bridge(from, to, scale)
+
+  claim are_joined(from, result[0], scale)
+  claim are_joined(result[0], result[1], scale)
+  claim are_joined(result[1], to, scale)
+
   // Rounding moves the knots, which matters in a narrow gap. So the widths are measured afterward.
-  quarter = (to.angle - from.angle) / 4.0
-  (first, second) = (from.angle + quarter, to.angle - quarter)
+  width = to.angle - from.angle
+  (first, second) = (from.angle + width / 4.0, to.angle - width / 4.0)
   (a, b, c) = (first - from.angle, second - first, to.angle - second)
+  proof quarters_divide(from.angle, to.angle)
 
-  // These are the pieces' middle slope controls. The outer two follow from the poses, and the inner
-  // one is whatever it takes to reach the position.
-  (start, end) = (from.pose, to.pose)
-  leaving = start.slope + a * start.bend / 2.0
-  arriving = end.slope - c * end.bend / 2.0
-  outer_share = a * start.slope + (a + b) * leaving + (b + c) * arriving + c * end.slope
-  inner = (3.0 * (end.position - start.position) - outer_share) / (a + b + c)
-
+  start = Side { pose: from.pose, outer: a, middle: b }
+  end = Side { pose: to.pose, outer: -c, middle: -b }
+  inner = inner_control(start, end, a + b + c)
+  proof sides_meet(start, end, a, b, c, width, scale)
   [
-    Knot { angle: first, pose: pose_after(start, a, 2.0 * (inner - leaving) / (a + b)) },
-    Knot { angle: second, pose: pose_after(end, -c, 2.0 * (arriving - inner) / (b + c)) },
+    Knot { angle: first, pose: start.inner_pose(inner) },
+    Knot { angle: second, pose: end.inner_pose(inner) },
   ]
+}
+
+// One end of a bridge, with the widths of the piece beside it and of the middle piece. They're
+// negative at the far end, which looks backward.
+data Side { pose: Pose, outer: F64, middle: F64 }
+
+// Returns the outer piece's middle slope control.
+fn Side.control(self) -> F64 { @pose.slope + @outer * @pose.bend / 2.0 }
+
+// Returns three times the rise that this end's slope and bend account for.
+fn Side.share(self) -> F64 { @outer * @pose.slope + (@outer + @middle) * @control() }
+
+// Returns the middle piece's middle slope control, which has to make up the rest of the rise.
+fn inner_control(start: Side, end: Side, width: F64) -> F64 {
+  (3.0 * (end.pose.position - start.pose.position) - start.share() + end.share()) / width
+}
+
+// Returns the pose where the outer piece meets the middle one.
+fn Side.inner_pose(self, inner_control: F64) -> Pose {
+  pose_after(@pose, @outer, 2.0 * (inner_control - @control()) / (@outer + @middle))
 }
 
 // Returns the pose that's `width` degrees further on, if the bend changes steadily to `bend`.

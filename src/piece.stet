@@ -17,6 +17,10 @@ pub fn Pose.is_bounded(self) -> Bool {
   @position.abs() <= 1e36 and @slope.abs() <= 1e33 and @bend.abs() <= 1e31
 }
 
+pub spec fn Pose.is_still_at(self, position: F64) -> Bool {
+  @position == position and @slope == 0.0 and @bend == 0.0
+}
+
 // A piece that crosses 0 degrees carries on past 360.
 pub type Unwrapped = F64 where 0.0 <= it <= 720.0
 
