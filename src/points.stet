@@ -15,7 +15,10 @@ const min_gap = 1e-9
 
 // Returns true if two angles count as one.
 pub fn are_one(a: Angle, b: Angle) -> Bool {
-  (a - b).abs() < min_gap or min(a, b) + revolution - max(a, b) < min_gap
+  claim result == count_as_one(a, b)
+
+  (low, high) = if a <= b { (a, b) } else { (b, a) }
+  high - low < min_gap or low + revolution - high < min_gap
 }
 
 // Returns true if the points rise by at least 1e-9 degrees each, all the way round to the first.
@@ -28,13 +31,17 @@ pub spec fn is_spaced(points: [CheckedPoint]) -> Bool {
 }
 
 // Returns true if the shaft turns forward by less than 1e-9 degrees from one angle to the other.
-spec fn is_just_before(from: F64, to: F64) -> Bool {
+pub spec fn is_just_before(from: F64, to: F64) -> Bool {
   if from <= to { to - from < 1e-9 } else { to + 360.0 - from < 1e-9 }
 }
 
-spec fn Point.is_valid(self) -> Bool { wrap_angle(@angle) is not none and -1e9 <= @position <= 1e9 }
+pub spec fn count_as_one(a: F64, b: F64) -> Bool { is_just_before(a, b) or is_just_before(b, a) }
 
-spec fn conflict(a: Point, b: Point) -> Bool {
+pub spec fn Point.is_valid(self) -> Bool {
+  wrap_angle(@angle) is not none and -1e9 <= @position <= 1e9
+}
+
+pub spec fn conflict(a: Point, b: Point) -> Bool {
   wrap_angle(a.angle) is some(from)
     and wrap_angle(b.angle) is some(to)
     and is_just_before(from, to)
@@ -83,14 +90,24 @@ pub fn in_shaft_order(taught: [Point]) -> List<CheckedPoint> fails Refusal {
   without_repeats(points)
 }
 
+pub spec fn is_checked(point: Point, checked: CheckedPoint) -> Bool {
+  identical(wrap_angle(point.angle), some(checked.angle))
+    and identical(point.position, checked.position)
+}
+
 // Returns the same points in the same order, each on the first revolution.
 pub fn checked_points(taught: [Point]) -> List<CheckedPoint> fails Refusal {
+  claim succeeds == every point in taught { point.is_valid() }
+  claim if fails { fails :bad_point(_) }
+  claim if fails :bad_point(index) { index < taught.size and not taught[index].is_valid() }
+  claim if succeeds {
+    result.size == taught.size and every i in 0..taught.size { is_checked(taught[i], result[i]) }
+  }
+
   var points = List<CheckedPoint>()
   for index, point in taught {
     invariant points.size == index
-    invariant every i in 0..index {
-      wrap_angle(taught[i].angle) == points[i].angle and taught[i].position == points[i].position
-    }
+    invariant every i in 0..index { is_checked(taught[i], points[i]) }
 
     angle = wrap_angle(point.angle) else fail :bad_point(index)
     position = Millimeters.of(point.position) else fail :bad_point(index)
@@ -180,6 +197,10 @@ fn check_same_position(point: CheckedPoint, repeat: CheckedPoint) fails Refusal 
   if repeat.position != point.position { fail :conflicting_points(point.angle) }
 }
 
+pub spec fn is_kept_for(kept: CheckedPoint, angle: F64, position: F64) -> Bool {
+  is_repeat(kept, angle, position) and count_as_one(kept.angle, angle)
+}
+
 // Keeps one point for each angle.
 pub fn without_repeats(points: [CheckedPoint]) -> List<CheckedPoint> {
   require not points.is_empty()
@@ -188,14 +209,14 @@ pub fn without_repeats(points: [CheckedPoint]) -> List<CheckedPoint> {
   claim is_spaced(result)
   claim every kept in result { points.any(point => identical(point, kept)) }
   claim every point in points {
-    result.any(kept => is_repeat(kept, point.angle, point.position))
+    result.any(kept => is_kept_for(kept, point.angle, point.position))
   }
 
   first = points[0]
   var distinct: List<CheckedPoint> = [first]
   for index, point in points {
     invariant every i in 0..index {
-      distinct.any(kept => is_repeat(kept, points[i].angle, points[i].position))
+      distinct.any(kept => is_kept_for(kept, points[i].angle, points[i].position))
     }
 
     invariant every j in index..points.size { distinct[distinct.size - 1].angle <= points[j].angle }
@@ -206,11 +227,11 @@ pub fn without_repeats(points: [CheckedPoint]) -> List<CheckedPoint> {
 
     previous = distinct[distinct.size - 1]
     prove if point.angle - previous.angle < 1e-9 {
-      is_repeat(previous, point.angle, point.position)
+      is_kept_for(previous, point.angle, point.position)
     }
 
     prove if first.angle + 360.0 - point.angle < 1e-9 {
-      is_repeat(first, point.angle, point.position)
+      is_kept_for(first, point.angle, point.position)
     }
 
     if point.angle - previous.angle >= min_gap

@@ -2,7 +2,7 @@
 
 part of gaps
 
-proof fn points_rise(points: [CheckedPoint]) {
+pub proof fn points_rise(points: [CheckedPoint]) {
   require every i in 1..points.size { points[i - 1].angle < points[i].angle }
 
   claim every j in 0..points.size {
