@@ -4,7 +4,9 @@
 must not panic
 
 import ./src/curve { Curve }
-import ./src/dwells { Dwell, places_of }
+import ./src/dwells {
+  Dwell, are_places_of, has_overlap, is_contradicted, is_first_bad, overlap, places_of,
+}
 import ./src/extremes { cut_at_extremes }
 import ./src/gaps {
   are_one_or_apart, check_gaps, has_close_pair, is_lowest_close_pair, taught_points_are_apart,
@@ -14,11 +16,13 @@ import ./src/monotone
 import ./src/motion { Motion, Rpm, motion_at }
 import ./src/points { CheckedPoint, Point, are_valid, in_shaft_order, is_spaced, stands_for }
 import ./src/refusal { Refusal }
+import ./src/rest { cuts_rest, neighbors_rest, rests_among, stands_still }
 import ./src/smooth { cubics_can_be_cut, cuts_are_cubics, is_smooth, steepness_of }
 import ./src/speed { fastest_rpm, keeps_to }
 import ./src/spline
 import ./src/travel {
-  check_positions, check_travel, held_inside, is_inside_travel, is_overshoot_of,
+  check_positions, check_travel, held_inside, is_clear_cut, is_inside_travel, is_overshoot_of,
+  is_point_outside,
 }
 import ./src/units { wrap_angle }
 
@@ -43,6 +47,18 @@ type Profile { curve: Curve, limits: CheckedLimits, max_rpm: Rpm }
 spec fn Profile.passes_through(self, point: CheckedPoint) -> Bool {
   @curve.pose_at(point.angle).position == point.position
     and @limits.min_position <= point.position <= @limits.max_position
+}
+
+spec fn Profile.dwells_in(self, dwell: Dwell) -> Bool {
+  wrap_angle(dwell.start_angle) is some(start)
+    and wrap_angle(dwell.end_angle) is some(end)
+    and stands_still(@curve, start, end, dwell.position)
+    and @limits.min_position <= dwell.position <= @limits.max_position
+}
+
+spec fn Profile.honors(self, point: Point, dwells: [Dwell]) -> Bool {
+  dwells.any(dwell => dwell.reaches(point.angle) and dwell.position == point.position)
+    or any kept: CheckedPoint { stands_for(kept, point) and @passes_through(kept) }
 }
 
 // Why a cam can't say where the arm should be.
@@ -159,6 +175,86 @@ fn curve_through(points: [CheckedPoint], limits: CheckedLimits) -> Curve {
 // dwell to the next.
 export fn Cam.teach_with_dwells(edit self, points: [Point], dwells: [Dwell], limits: Limits) -> F64
     fails Refusal {
+  spec has_good_points = limits.is_valid() and every point in points { point.is_valid() }
+  spec has_good_numbers = has_good_points and every dwell in dwells { dwell.is_valid() }
+  spec is_consistent =
+    has_good_numbers and not has_overlap(dwells) and not is_contradicted(points, dwells)
+
+  // A refused curve changes nothing.
+  claim if fails { identical(self, old self) }
+
+  // An accepted one is held to the caller's own limits, and to the speed that the caller is told.
+  claim if succeeds {
+    @profile is some(profile)
+      and profile.limits.min_position == limits.min_position
+      and profile.limits.max_position == limits.max_position
+      and profile.limits.max_speed == limits.max_speed
+      and profile.limits.max_acceleration == limits.max_acceleration
+      and profile.max_rpm == result
+  }
+
+  claim if succeeds { result > 0.0 and @max_rpm() == result }
+
+  // The arm stands exactly still throughout each dwell.
+  claim if succeeds and @profile is some(profile) {
+    every dwell in dwells { profile.dwells_in(dwell) }
+  }
+
+  // It goes exactly to each taught position, or is dwelling there.
+  claim if succeeds and @profile is some(profile) {
+    every point in points { profile.honors(point, dwells) }
+  }
+
+  // It doesn't jolt, at the ends of a dwell or anywhere else.
+  claim if not dwells.is_empty() and succeeds and @profile is some(profile) {
+    is_smooth(profile.curve, places_of(points, dwells))
+  }
+
+  // The least gap has no say in the curve or the speed that a list gets.
+  claim if not dwells.is_empty() and succeeds and @profile is some(profile) {
+    without_gap = Limits { ..limits, least_gap: 0.0 }.checked()
+    curve = curve_with_dwells(places_of(points, dwells), without_gap)
+    identical(profile.curve, curve) and result == fastest_rpm(curve, without_gap)
+  }
+
+  // Each reason is given exactly when it applies and no earlier one does.
+  claim if not dwells.is_empty() {
+    (fails :bad_point(_)) == (limits.is_valid() and not has_good_points)
+      and (fails :bad_dwell(_)) == (has_good_points and not has_good_numbers)
+      and (fails :overlapping_dwells(_)) == (has_good_numbers and has_overlap(dwells))
+      and (fails :conflicting_points(_))
+        == (has_good_numbers and not has_overlap(dwells) and is_contradicted(points, dwells))
+  }
+
+  claim if not dwells.is_empty() {
+    (fails :too_close(_))
+      == (is_consistent and has_close_pair(places_of(points, dwells), limits.least_gap))
+  }
+
+  claim if not dwells.is_empty() and succeeds { is_consistent }
+  claim if not dwells.is_empty() and fails and is_consistent {
+    fails :too_close(_) or fails :overshoot(_)
+  }
+
+  // What a refusal names is at fault.
+  claim if not dwells.is_empty() and fails :bad_dwell(index) { is_first_bad(dwells, index) }
+  claim if not dwells.is_empty() and fails :overlapping_dwells(pair) {
+    overlap(dwells, pair.first_index, pair.second_index)
+  }
+
+  claim if not dwells.is_empty() and fails :too_close(pair) {
+    is_lowest_close_pair(pair, places_of(points, dwells), limits.least_gap)
+  }
+
+  claim if not dwells.is_empty() and fails :overshoot(overshoot) {
+    (places, checked) = (places_of(points, dwells), limits.checked())
+    is_point_outside(overshoot, places, checked)
+      or is_overshoot_of(overshoot, curve_with_dwells(places, checked), checked)
+  }
+
+  claim never panics
+  claim terminates
+
   if dwells.is_empty() { return @teach(points, limits) }
 
   checked_limits = limits.checked()
@@ -167,12 +263,51 @@ export fn Cam.teach_with_dwells(edit self, points: [Point], dwells: [Dwell], lim
   check_gaps(places, least_gap)
   check_positions(places, checked_limits)
 
-  curve = cut_at_extremes(monotone.fit(places), checked_limits)
+  curve = curve_with_dwells(places, checked_limits)
   check_travel(curve, places, checked_limits)
 
   max_rpm = fastest_rpm(curve, checked_limits)
-  @profile = Profile { curve, limits: checked_limits, max_rpm }
+  accepted = Profile { curve, limits: checked_limits, max_rpm }
+  proof places_suffice(accepted, places, points, dwells)
+  @profile = accepted
   max_rpm
+}
+
+fn curve_with_dwells(places: [CheckedPoint], limits: CheckedLimits) -> Curve {
+  require not places.is_empty()
+  proved require is_spaced(places)
+
+  claim is_smooth(result, places)
+  claim every place in places { result.has_knot_at(place.angle, place.position) }
+  claim every i in 0..result.knots.size { is_clear_cut(result.piece(i), limits) }
+  claim rests_among(result, places)
+
+  fitted = monotone.fit(places)
+  proof cubics_can_be_cut(fitted, 1000.0 * steepness_of(places))
+  curve = cut_at_extremes(fitted, limits)
+  proof cuts_are_cubics(fitted, curve, 1000.0 * steepness_of(places))
+  proof cuts_rest(fitted, curve, places)
+  curve
+}
+
+// A curve that passes through the places, and rests among them, does all that was taught.
+proof fn places_suffice(
+  profile: Profile,
+  places: [CheckedPoint],
+  points: [Point],
+  dwells: [Dwell],
+) {
+  require rests_among(profile.curve, places),
+    every place in places { profile.passes_through(place) }
+  require are_places_of(places, points, dwells), not is_contradicted(points, dwells)
+
+  claim every dwell in dwells { profile.dwells_in(dwell) } by {
+    if wrap_angle(dwell.start_angle) is some(start) and wrap_angle(dwell.end_angle) is some(end) {
+      neighbors_rest(profile.curve, places, start, end, dwell.position)
+    }
+  }
+
+  claim every point in points { profile.honors(point, dwells) }
 }
 
 // Returns the recommended shaft speed, which is the fastest that the arm can follow, forward or
@@ -224,4 +359,20 @@ export fn Cam.follow(self, angle: F64, rpm: F64) -> Motion fails Fault {
   motion = motion_at(profile.curve.pose_at(shaft_angle), shaft_rpm)
   prove if rpm.abs() <= profile.max_rpm { keeps_to(motion, profile.limits) }
   Motion { ..motion, position: held_inside(motion.position, profile.limits) }
+}
+
+// Without dwells, the two ways to teach give the same answer, and leave the same cam.
+pub fn teaches_alike(cam: Cam, points: [Point], limits: Limits) -> ProofOnly<Bool> {
+  claim result
+
+  var one = copy cam, other = copy cam
+  var answers: (F64?, Refusal?) = (none, none), other_answers: (F64?, Refusal?) = (none, none)
+  { answers.0 = one.teach(points, limits) } catch refusal { answers.1 = refusal }
+  {
+    other_answers.0 = other.teach_with_dwells(points, [], limits)
+  } catch refusal {
+    other_answers.1 = refusal
+  }
+
+  proof_only(identical(one, other) and identical(answers, other_answers))
 }

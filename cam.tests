@@ -670,15 +670,15 @@ test "a dwell's ends are held to the least gap, from their neighbors and from ea
   expect dwell_refusal([dwell(10.0, 9.0, 0.0)]) == too_close(9.0, 10.0)
 }
 
-fn overlap(first_index: Size, second_index: Size) -> Refusal {
+fn overlapping(first_index: Size, second_index: Size) -> Refusal {
   :overlapping_dwells(Overlap { first_index, second_index })
 }
 
 test "a third dwell is refused if it overlaps another, even beside a conflict" {
-  expect dwell_refusal([home, press, dwell(20.0, 60.0, 0.0)]) == overlap(0, 2)
-  expect dwell_refusal([home, press, dwell(210.0, 250.0, 100.0)]) == overlap(1, 2)
-  expect dwell_refusal([home, press, dwell(160.0, 170.0, 100.0)]) == overlap(1, 2)
-  expect dwell_refusal([home, press, dwell(20.0, 60.0, 0.0)], [(540.0, 99.0)]) == overlap(0, 2)
+  expect dwell_refusal([home, press, dwell(20.0, 60.0, 0.0)]) == overlapping(0, 2)
+  expect dwell_refusal([home, press, dwell(210.0, 250.0, 100.0)]) == overlapping(1, 2)
+  expect dwell_refusal([home, press, dwell(160.0, 170.0, 100.0)]) == overlapping(1, 2)
+  expect dwell_refusal([home, press, dwell(20.0, 60.0, 0.0)], [(540.0, 99.0)]) == overlapping(0, 2)
 }
 
 test "a bad dwell is refused, after bad limits and bad points" {

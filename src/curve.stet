@@ -86,13 +86,17 @@ pub spec fn Curve.has_knot_at(self, angle: F64, position: F64) -> Bool {
 
 // Returns true if a piece runs from one angle to the other, and is at rest at both of its ends.
 pub spec fn Curve.has_rest(self, from: F64, to: F64, position: F64) -> Bool {
-  any i in 0..@knots.size {
-    next = @knots[if i + 1 == @knots.size { 0 } else { i + 1 }]
-    @knots[i].angle == from
-      and next.angle == to
-      and @knots[i].pose.is_still_at(position)
-      and next.pose.is_still_at(position)
-  }
+  any i in 0..@knots.size { @rests_after(i, from, to, position) }
+}
+
+pub spec fn Curve.rests_after(self, index: Int, from: F64, to: F64, position: F64) -> Bool {
+  require 0 <= index < @knots.size
+
+  (knot, next) = (@knots[index], @knots[if index + 1 == @knots.size { 0 } else { index + 1 }])
+  knot.angle == from
+    and next.angle == to
+    and knot.pose.is_still_at(position)
+    and next.pose.is_still_at(position)
 }
 
 // Returns true if both of the part's knots are on one of the curve's pieces.

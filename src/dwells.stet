@@ -106,24 +106,7 @@ pub fn places_of(taught_points: [Point], taught_dwells: [Dwell]) -> List<Checked
   }
 
   claim if succeeds { is_spaced(result) }
-  claim if succeeds {
-    every place in result { was_taught(place, taught_points, taught_dwells) }
-  }
-
-  claim if succeeds {
-    every dwell in taught_dwells {
-      wrap_angle(dwell.start_angle) is some(start)
-        and wrap_angle(dwell.end_angle) is some(end)
-        and are_neighbors(start, end, dwell.position, result)
-    }
-  }
-
-  claim if succeeds {
-    every point in taught_points {
-      taught_dwells.any(dwell => dwell.reaches(point.angle))
-        or result.any(place => stands_for(place, point))
-    }
-  }
+  claim if succeeds { are_places_of(result, taught_points, taught_dwells) }
 
   var points = checked_points(taught_points)
   dwells = ordered_dwells(taught_dwells)
@@ -138,6 +121,21 @@ pub fn places_of(taught_points: [Point], taught_dwells: [Dwell]) -> List<Checked
   places = with_ends(outside, dwells)
   proof places_were_taught(places, kept_points, dwells, taught_points, taught_dwells)
   places
+}
+
+// Returns true if the places are each dwell's ends, with nothing between them, and the points that
+// are outside the dwells.
+pub spec fn are_places_of(places: [CheckedPoint], points: [Point], dwells: [Dwell]) -> Bool {
+  (every place in places { was_taught(place, points, dwells) })
+    and (every dwell in dwells {
+      wrap_angle(dwell.start_angle) is some(start)
+        and wrap_angle(dwell.end_angle) is some(end)
+        and are_neighbors(start, end, dwell.position, places)
+    })
+    and every point in points {
+      dwells.any(dwell => dwell.reaches(point.angle))
+        or places.any(place => stands_for(place, point))
+    }
 }
 
 // Returns true if a place is an end of a dwell, or a point that's outside all of them.
@@ -155,7 +153,7 @@ spec fn Dwell.ends_at(self, place: CheckedPoint) -> Bool {
 
 // Returns true if two places in a row are at these angles, and both are at the position.
 pub spec fn are_neighbors(start: F64, end: F64, position: F64, places: [CheckedPoint]) -> Bool {
-  any i, place in places {
+  start != end and any i, place in places {
     next = places[if i + 1 == places.size { 0 } else { i + 1 }]
     place.angle == start
       and next.angle == end

@@ -15,6 +15,7 @@ import ./travel { is_clear_cut }
 pub fn cut_at_extremes(curve: Curve, limits: CheckedLimits) -> Curve {
   proved require every i in 0..curve.knots.size { curve.piece(i).can_be_cut() }
 
+  claim identical(result.knots[0], curve.knots[0])
   claim every knot in curve.knots { result.knots.has(knot) }
   claim every i in 0..result.knots.size { is_clear_cut(result.piece(i), limits) }
   claim every i in 0..result.knots.size { curve.has_part(result.piece(i)) }

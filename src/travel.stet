@@ -79,9 +79,22 @@ pub fn check_travel(curve: Curve, points: [CheckedPoint], limits: CheckedLimits)
   }
 }
 
+pub spec fn is_point_outside(
+  overshoot: Overshoot,
+  points: [CheckedPoint],
+  limits: CheckedLimits,
+) -> Bool {
+  not is_inside(overshoot.position, limits)
+    and points.any(point => point.angle == overshoot.angle and point.position == overshoot.position)
+}
+
 // Fails with the point that's furthest outside the travel, if any is. On a curve that never swings
 // past its points, that's the overshoot, though rounding can put a knot beside it just as far out.
 pub fn check_positions(points: [CheckedPoint], limits: CheckedLimits) fails Refusal {
+  claim succeeds == every point in points { is_inside(point.position, limits) }
+  claim if fails { fails :overshoot(_) }
+  claim if fails :overshoot(overshoot) { is_point_outside(overshoot, points, limits) }
+
   worst = points.max_by(point => distance_outside(point.position, limits)) else return
   if distance_outside(worst.position, limits) > 0.0 {
     fail :overshoot(Overshoot { angle: worst.angle, position: worst.position })
