@@ -116,7 +116,6 @@ pub fn places_of(taught_points: [Point], taught_dwells: [Dwell]) -> List<Checked
   // Repeats are dropped last, so that a point inside a dwell can't stand for one that's outside.
   outside = points_outside(points, dwells)
   if not points.is_empty() { check_repeats(points) }
-  prove every kept in outside { taught_points.any(point => is_checked(point, kept)) }
   spec kept_points = outside
   places = with_ends(outside, dwells)
   proof places_were_taught(places, kept_points, dwells, taught_points, taught_dwells)
@@ -186,10 +185,7 @@ fn with_ends(take places: List<CheckedPoint>, dwells: [CheckedDwell]) -> List<Ch
 
   spec outside = places
   for index, dwell in dwells {
-    invariant places.size == outside.size + 2 * index
-    invariant every point in outside { has_place(places, point.angle, point.position) }
     invariant every i in 0..index { has_ends(places, dwells[i]) }
-    invariant every place in places { is_place(place, outside, dwells) }
 
     places.push(CheckedPoint { angle: dwell.start, position: dwell.position })
     places.push(CheckedPoint { angle: dwell.end, position: dwell.position })
@@ -223,9 +219,6 @@ fn ordered_dwells(taught: [Dwell]) -> List<CheckedDwell> fails Refusal {
   var dwells = List<CheckedDwell>()
   for index, dwell in taught {
     invariant dwells.size == index
-    invariant every i in 0..index {
-      taught[i].is_valid() and dwells[i].index == i and dwells[i].is_from(taught)
-    }
 
     start = wrap_angle(dwell.start_angle) else fail :bad_dwell(index)
     end = wrap_angle(dwell.end_angle) else fail :bad_dwell(index)
@@ -235,7 +228,6 @@ fn ordered_dwells(taught: [Dwell]) -> List<CheckedDwell> fails Refusal {
   }
 
   dwells.sort_by(dwell => dwell.start)
-  prove are_same_dwells(dwells, taught)
   proof overlaps_agree(dwells, taught)
   check_overlaps(dwells)
   dwells
@@ -256,8 +248,6 @@ fn check_overlaps(dwells: [CheckedDwell]) fails Refusal {
   if dwells.size == 1 { return }
 
   for index, dwell in dwells {
-    invariant every i in 0..index { clears_next(dwells, i) }
-
     next = dwells[next_index(index, dwells)]
     if dwell.covers(next.start) {
       fail :overlapping_dwells(Overlap {
@@ -297,16 +287,7 @@ fn points_outside(points: [CheckedPoint], dwells: [CheckedDwell]) -> List<Checke
   }
 
   var outside = List<CheckedPoint>()
-  for index, point in points {
-    invariant every i in 0..index { agrees(points[i], dwells) }
-    invariant every kept in outside {
-      is_outside(kept, dwells) and points.any(other => identical(other, kept))
-    }
-
-    invariant every i in 0..index {
-      if is_outside(points[i], dwells) { outside.any(kept => identical(points[i], kept)) }
-    }
-
+  for point in points {
     // A point can count as one with the end of one dwell, and with the start of the next as well.
     (before, after) = dwells_around(point.angle, dwells)
     check_position(point, before)

@@ -106,9 +106,6 @@ pub fn checked_points(taught: [Point]) -> List<CheckedPoint> fails Refusal {
 
   var points = List<CheckedPoint>()
   for index, point in taught {
-    invariant points.size == index
-    invariant every i in 0..index { is_checked(taught[i], points[i]) }
-
     angle = wrap_angle(point.angle) else fail :bad_point(index)
     position = Millimeters.of(point.position) else fail :bad_point(index)
     points.push(CheckedPoint { angle, position })

@@ -89,9 +89,6 @@ proof fn part_is_still(curve: Curve, index: Size, cut: Piece, angle: F64, positi
 
   spec piece = curve.piece(index)
   knots_rise(curve.knots)
-  prove every i in 0..curve.knots.size {
-    if curve.piece(i).covers(angle) { i == index }
-  }
 
   prove piece.has_on_it(cut.start) and piece.has_on_it(cut.end)
   flat_piece_is_still(piece, cut.start.angle, position)

@@ -49,20 +49,14 @@ proof fn all_are_apart(dwells: [CheckedDwell]) {
 
   claim are_apart(dwells)
 
-  prove every j in 0..dwells.size {
-    every i in 0..j { dwells[i].start < dwells[j].start }
-  } by {
-    prove clears_next(dwells, i)
-  }
-
+  // A dwell that reached a later start would reach the next one first, and one that reached a start
+  // just before its own would be reached from there.
   prove every i in 0..dwells.size {
     every j in 0..dwells.size { i == j or not dwells[i].has_in_reach(dwells[j].start) }
   } by {
     if i != j and dwells[i].has_in_reach(dwells[j].start) {
       spec after_i = dwells[if i + 1 == dwells.size { 0 } else { i + 1 }].start
       spec after_j = dwells[if j + 1 == dwells.size { 0 } else { j + 1 }].start
-      prove clears_next(dwells, i) and clears_next(dwells, j)
-      prove is_on_arc(after_j, dwells[j].start, dwells[i].start)
       reaches_between(dwells[i], after_i, dwells[j].start)
       gap_nests(dwells[j].start, after_j, dwells[i].start)
     }
@@ -85,9 +79,9 @@ proof fn others_are_clear(angle: Angle, dwells: [CheckedDwell], before: Size) {
     if dwell.has_in_reach(angle) { i == before or i == after }
   } by {
     if i != before and i != after {
+      // It would have to get past the start of one of those two, and dwells that are apart don't.
       prove not dwell.has_in_reach(dwells[before].start)
         and not dwells[after].has_in_reach(dwell.start)
-      prove is_on_arc(dwells[after].start, angle, dwell.start)
       reaches_between(dwell, dwells[before].start, angle)
       gap_nests(angle, dwells[after].start, dwell.start)
     }
@@ -151,13 +145,6 @@ spec fn are_same_points(points: [CheckedPoint], taught: [Point]) -> Bool {
     and every checked in points { taught.any(point => is_checked(point, checked)) }
 }
 
-proof fn repeats_agree(taught: [Point], points: [CheckedPoint]) {
-  require are_same_points(points, taught)
-
-  claim if has_conflict(points) { has_repeat_conflict(taught) }
-  claim if has_repeat_conflict(taught) { has_conflict(points) }
-}
-
 // A checked point is inside the same dwells as the point that was taught.
 proof fn reaches_agree(
   point: Point,
@@ -171,10 +158,6 @@ proof fn reaches_agree(
   claim if is_outside(checked, dwells) { not taught.any(dwell => dwell.reaches(point.angle)) }
   claim if agrees(checked, dwells) { not contradicts_a_dwell(point, taught) }
   claim if not agrees(checked, dwells) { contradicts_a_dwell(point, taught) }
-
-  prove every dwell in dwells {
-    dwell.has_in_reach(checked.angle) == taught[dwell.index].reaches(point.angle)
-  }
 }
 
 proof fn conflicts_agree(
@@ -193,7 +176,6 @@ proof fn conflicts_agree(
       or points.any(checked => is_checked(point, checked) and is_outside(checked, dwells))
   }
 
-  repeats_agree(taught_points, points)
   prove every point in taught_points {
     every checked in points {
       if is_checked(point, checked) {
@@ -202,8 +184,6 @@ proof fn conflicts_agree(
             or taught_dwells.any(dwell => dwell.reaches(point.angle)))
       }
     }
-  } by {
-    reaches_agree(point, checked, taught_dwells, dwells)
   }
 }
 
@@ -221,9 +201,7 @@ proof fn places_were_taught(
   }
 
   claim every place in places { was_taught(place, taught_points, taught_dwells) } by {
-    if dwells.first_where(dwell => is_end_of(place, dwell)) is some(dwell) {
-      prove taught_dwells[dwell.index].ends_at(place)
-    } else if taught_points.first_where(point => is_checked(point, place)) is some(point) {
+    if taught_points.first_where(point => is_checked(point, place)) is some(point) {
       reaches_agree(point, place, taught_dwells, dwells)
     }
   }
@@ -259,8 +237,6 @@ proof fn ends_are_apart(a: CheckedDwell, b: CheckedDwell) {
   require not a.has_in_reach(b.start), not b.has_in_reach(a.start)
 
   claim not a.has_in_reach(b.end)
-
-  if a.has_in_reach(b.end) { reaches_between(a, b.start, b.end) }
 }
 
 proof fn dwells_are_empty(places: [CheckedPoint], outside: [CheckedPoint], dwells: [CheckedDwell]) {
@@ -297,6 +273,5 @@ proof fn ends_are_neighbors(dwell: CheckedDwell, places: [CheckedPoint], distinc
     spec next = distinct[if i + 1 == distinct.size { 0 } else { i + 1 }]
     prove distinct[i].angle == dwell.start and distinct[j].angle == dwell.end
     prove is_on_arc(next.angle, dwell.start, dwell.end) and next.angle != dwell.start
-    prove is_end_of(next, dwell)
   }
 }

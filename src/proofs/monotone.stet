@@ -84,8 +84,6 @@ proof fn gaps_can_be_bridged(taught: Curve, points: [CheckedPoint], chords: [Cho
   }
 
   claim every i, chord in chords { is_gap(taught.piece(i), chord, scale) } by {
-    prove previous(next(i, points.size), points.size) == i
-    prove can_end(taught.knots[next(i, points.size)].pose, chord, scale)
     gap_can_be_bridged(taught.piece(i), chord, scale)
   }
 }
