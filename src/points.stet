@@ -114,7 +114,7 @@ pub fn checked_points(taught: [Point]) -> List<CheckedPoint> fails Refusal {
   points
 }
 
-pub spec fn is_sorted(points: [CheckedPoint]) -> Bool {
+spec fn is_sorted(points: [CheckedPoint]) -> Bool {
   every j in 0..points.size {
     every i in 0..j { points[i].angle <= points[j].angle }
   }
