@@ -1,19 +1,22 @@
 # Notes
 ## Open questions
-None.
+- **What should happen when a trim would take the arm outside its travel?** The ticket for the trim doesn't say, and rule 3 forbids going there. So that trim is refused with the angle, and so is a curve that the trim in force would take outside. A dwell at the very end of the travel can't be trimmed outward at all. Holding the arm at the end instead would jolt it, and miss taught points.
 
 ## Rules that must always hold
-1. The arm passes through every point that I taught it.
+1. The arm passes through every point that I taught it, plus the trim.
 2. The arm never jolts on a curve. Its position, speed and acceleration don't jump anywhere, even where one revolution joins the next, forward or backward.
-3. The arm is never sent outside its travel. A curve that would go there is refused, and I'm told the angle.
-4. A refused curve changes nothing, so the machine carries on with the previous one.
+3. The arm is never sent outside its travel. A curve or a trim that would take it there is refused, and I'm told the angle.
+4. A refused curve or trim changes nothing, so the machine carries on with the previous one.
 5. At a steady speed up to the recommended one, in either direction, the arm keeps to its speed and acceleration limits. The recommendation isn't needlessly slow.
 6. No number that the firmware passes crashes it, and the control loop's call never allocates memory.
 7. A list is refused as too close exactly when two of its neighbors are, wherever on the shaft they lie and in whatever order I taught them, unless an earlier reason applies.
 8. The least gap only ever refuses. A list that it lets through gives the same curve and speed as with a least gap of 0.
 9. In a dwell the arm stands exactly still, and it never goes past that position on its way in or out.
+10. At every angle, the arm is where the taught curve puts it, plus the trim that the cam reports, apart from rounding.
+11. Trims don't pile up. However often I change the trim or teach the same curve again, the same curve and trim give exactly the same motion.
+12. With a trim of 0, every answer is as it would be if there were no trims.
 
-All of these hold with dwells or without.
+All of these hold with dwells or without, and with any trim.
 
 ## Other rules
 - Points may come in any order, and angles may be negative or past 360. One point is enough, and holds the arm still.
@@ -48,3 +51,11 @@ All of these hold with dwells or without.
 - A point inside a dwell, at another position, is a conflict at that point's angle. One at the dwell's position can still conflict with another point, but is otherwise ignored.
 - For the least gap, a dwell's two ends count as taught points, and are neighbors of each other too.
 - A dwell's position gets no allowance for rounding. An overshoot names the point or the end of a dwell that's furthest outside the travel.
+
+## Other rules for the trim
+- A new cam's trim is 0. Setting it replaces the one before, and takes over at once. It may be set before any curve is taught, and stays in force when another is.
+- Points and dwells are given without the trim. It's added to the arm's position alone, and has no say in its speed, its acceleration or the recommended speed.
+- A trim that isn't finite, or is beyond ±1e9, is refused as a bad trim, before any overshoot. Until a curve has been accepted, no other is refused.
+- The travel is the arm's own, and doesn't move with the trim. It's the curve plus the trim that has to stay inside. So a curve that only fits because of the trim is accepted, and a trim of 0 is then refused.
+- A trim is judged with the curve in use and that curve's limits, just as if the curve were taught under it. So a taught point or a dwell, plus the trim, gets no allowance for rounding.
+- An overshoot's position includes the trim.
