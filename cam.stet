@@ -41,7 +41,7 @@ pub type Cam { profile: Profile? = none }
 
 // A curve, the limits that it was accepted for, and how fast it can run within them.
 type Profile { curve: Curve, limits: CheckedLimits, max_rpm: Rpm }
-  claim is_inside_travel(@curve, @limits)
+  claim is_inside_travel(@curve, @limits, 0.0)
   claim @max_rpm == fastest_rpm(@curve, @limits)
 
 spec fn Profile.passes_through(self, point: CheckedPoint) -> Bool {
@@ -137,7 +137,7 @@ export fn Cam.teach(edit self, points: [Point], limits: Limits) -> F64 fails Ref
 
   claim if fails :overshoot(overshoot) {
     checked = limits.checked()
-    is_overshoot_of(overshoot, curve_through(in_shaft_order(points), checked), checked)
+    is_overshoot_of(overshoot, curve_through(in_shaft_order(points), checked), checked, 0.0)
   }
 
   claim never panics
@@ -150,7 +150,7 @@ export fn Cam.teach(edit self, points: [Point], limits: Limits) -> F64 fails Ref
   proof taught_points_are_apart(points, ordered, least_gap)
 
   curve = curve_through(ordered, checked_limits)
-  check_travel(curve, ordered, checked_limits)
+  check_travel(curve, ordered, checked_limits, 0.0) catch place { fail :overshoot(place) }
 
   max_rpm = fastest_rpm(curve, checked_limits)
   @profile = Profile { curve, limits: checked_limits, max_rpm }
@@ -248,8 +248,8 @@ export fn Cam.teach_with_dwells(edit self, points: [Point], dwells: [Dwell], lim
 
   claim if not dwells.is_empty() and fails :overshoot(overshoot) {
     (places, checked) = (places_of(points, dwells), limits.checked())
-    is_point_outside(overshoot, places, checked)
-      or is_overshoot_of(overshoot, curve_with_dwells(places, checked), checked)
+    is_point_outside(overshoot, places, checked, 0.0)
+      or is_overshoot_of(overshoot, curve_with_dwells(places, checked), checked, 0.0)
   }
 
   claim never panics
@@ -261,10 +261,10 @@ export fn Cam.teach_with_dwells(edit self, points: [Point], dwells: [Dwell], lim
   least_gap = limits.checked_least_gap()
   places = places_of(points, dwells)
   check_gaps(places, least_gap)
-  check_positions(places, checked_limits)
+  check_positions(places, checked_limits, 0.0) catch place { fail :overshoot(place) }
 
   curve = curve_with_dwells(places, checked_limits)
-  check_travel(curve, places, checked_limits)
+  check_travel(curve, places, checked_limits, 0.0) catch place { fail :overshoot(place) }
 
   max_rpm = fastest_rpm(curve, checked_limits)
   accepted = Profile { curve, limits: checked_limits, max_rpm }

@@ -1,7 +1,7 @@
 // A curve that repeats with each revolution of the shaft.
 
 import ./piece { Knot, Piece, Pose }
-import ./units { Angle, revolution }
+import ./units { Angle, Millimeters, revolution }
 
 // The knots of one revolution, which begins at the first of them.
 pub data Curve { knots: List<Knot> }
@@ -39,8 +39,8 @@ pub fn Curve.pose_at(self, angle: Angle) -> Pose {
   claim result.slope.abs() <= 1e37 and result.bend.abs() <= 1e37
 
   // A bound on every control value holds at every angle.
-  claim every low: F64, high: F64 {
-    if @positions_within(low, high) { low <= result.position <= high }
+  claim every low: F64, high: F64, trim: Millimeters {
+    if @positions_within(low, high, trim) { low <= result.position + trim <= high }
   }
 
   claim every peak: F64 {
@@ -106,8 +106,8 @@ pub spec fn Curve.has_part(self, part: Piece) -> Bool {
   }
 }
 
-pub spec fn Curve.positions_within(self, low: F64, high: F64) -> Bool {
-  every i in 0..@knots.size { @piece(i).stays_within(low, high) }
+pub spec fn Curve.positions_within(self, low: F64, high: F64, trim: Millimeters) -> Bool {
+  every i in 0..@knots.size { @piece(i).stays_within(low, high, trim) }
 }
 
 pub spec fn Curve.slopes_within(self, peak: F64) -> Bool {

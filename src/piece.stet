@@ -7,6 +7,7 @@ import ./proofs/rounding { Bound, mix, near }
 import ./proofs/span { Place }
 import ./proofs/textbook { Cubic, Extent, mix_of_three }
 import ./smooth { is_cubic, is_no_larger, leads_to }
+import ./units { Millimeters }
 
 // The arm's position in mm, and how it changes with the shaft's angle: its slope in mm/degree, and
 // its bend in mm/degree².
@@ -72,12 +73,13 @@ pub fn Piece.middle(self) -> F64? {
   if @start.angle < next < @end.angle { next } else { none }
 }
 
-// Returns true if the position is sure to be in the range, at every angle of the piece.
-pub fn Piece.stays_within(self, low: F64, high: F64) -> Bool {
-  @position_controls().all(control => low <= control <= high)
+// Returns true if the position plus the trim is sure to be in the range, at every angle of the
+// piece.
+pub fn Piece.stays_within(self, low: F64, high: F64, trim: Millimeters = 0.0) -> Bool {
+  @position_controls().all(control => low <= control + trim <= high)
     or (@middle() is none
-      and low <= @start.pose.position <= high
-      and low <= @end.pose.position <= high)
+      and low <= @start.pose.position + trim <= high
+      and low <= @end.pose.position + trim <= high)
 }
 
 // Returns true if the value is no lower than the lowest control, and no higher than the highest.
@@ -93,8 +95,8 @@ pub fn Piece.pose_at(self, angle: F64) -> Pose {
   claim is_among(result.bend, @bend_controls())
   claim if angle == @start.angle { identical(result, @start.pose) and result == @start.pose }
   claim if angle == @end.angle { identical(result, @end.pose) and result == @end.pose }
-  claim every low: F64, high: F64 {
-    if @stays_within(low, high) { low <= result.position <= high }
+  claim every low: F64, high: F64, trim: Millimeters {
+    if @stays_within(low, high, trim) { low <= result.position + trim <= high }
   }
 
   t = fraction(@start.angle, @end.angle, angle)

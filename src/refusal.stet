@@ -24,7 +24,8 @@ pub type Refusal =
   // Two dwells overlap or touch.
   | overlapping_dwells(Overlap)
 
-// Where a curve goes furthest outside the arm's travel. The angle is from 0 up to 360.
+// Where a curve goes furthest outside the arm's travel. The angle is from 0 up to 360, and
+// the position includes the trim.
 pub data Overshoot { angle: F64, position: F64 }
 
 // Two taught angles, each from 0 up to 360, in the order that a shaft turning forward meets them.

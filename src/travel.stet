@@ -1,27 +1,29 @@
-// Keeps the arm inside its travel.
+// Keeps the arm inside its travel. The arm is at its curve's position plus the trim, so that's what
+// is judged.
 
 import ./curve { Curve, knots_rise }
 import ./limits { CheckedLimits }
 import ./piece { Piece }
 import ./points { CheckedPoint }
-import ./refusal { Overshoot, Refusal }
-import ./units { revolution }
+import ./refusal { Overshoot }
+import ./units { Millimeters, revolution }
 
 // A curve that just touches an end of the travel can seem to pass it, by a rounding error. Between
 // its taught points it may do so by this many millimeters, and the arm is then held at that end.
 const rounding_allowance = 1e-9
 
-pub spec fn is_inside_travel(curve: Curve, limits: CheckedLimits) -> Bool {
-  curve.positions_within(limits.min_position - 1e-9, limits.max_position + 1e-9)
+pub spec fn is_inside_travel(curve: Curve, limits: CheckedLimits, trim: Millimeters) -> Bool {
+  curve.positions_within(limits.min_position - 1e-9, limits.max_position + 1e-9, trim)
 }
 
 // Returns true if the piece is sure to stay inside the travel, or has a knot that shows it doesn't.
+// This leaves the trim out, so that the knots of a curve never depend on it.
 pub fn is_clear_cut(piece: Piece, limits: CheckedLimits) -> Bool {
   claim if piece.middle() is none { result }
   claim if result
       and is_inside(piece.start.pose.position, limits)
       and is_inside(piece.end.pose.position, limits) {
-    stays_inside(piece, limits)
+    stays_inside(piece, limits, 0.0)
   }
 
   // A knot only gets half of the allowance here. With all of it, one that had used it up would
@@ -30,51 +32,64 @@ pub fn is_clear_cut(piece: Piece, limits: CheckedLimits) -> Bool {
   high = limits.max_position + rounding_allowance / 2.0
   prove limits.min_position - 1e-9 <= low <= limits.min_position
   prove limits.max_position <= high <= limits.max_position + 1e-9
-  stays_inside(piece, limits)
+  stays_inside(piece, limits, 0.0)
     or not low <= piece.start.pose.position <= high
     or not low <= piece.end.pose.position <= high
 }
 
-spec fn is_inside(position: F64, limits: CheckedLimits) -> Bool {
+pub spec fn is_inside(position: F64, limits: CheckedLimits) -> Bool {
   limits.min_position <= position <= limits.max_position
 }
 
-fn stays_inside(piece: Piece, limits: CheckedLimits) -> Bool {
+fn stays_inside(piece: Piece, limits: CheckedLimits, trim: Millimeters) -> Bool {
   piece.stays_within(
     limits.min_position - rounding_allowance,
     limits.max_position + rounding_allowance,
+    trim,
   )
 }
 
-// Returns true if the overshoot is outside the travel, and is the position and angle of a knot. A
-// knot's angle may be a revolution later.
-pub spec fn is_overshoot_of(overshoot: Overshoot, curve: Curve, limits: CheckedLimits) -> Bool {
+// Returns where the arm is for a position on its curve. Adding a trim of 0 would turn -0 into 0.
+pub fn trimmed(position: F64, trim: Millimeters) -> F64 {
+  if trim == 0.0 { position } else { position + trim }
+}
+
+// Returns true if the overshoot is outside the travel, and is the trimmed position and the angle of
+// a knot. A knot's angle may be a revolution later. With a trim, rounding can leave a control value
+// outside though no knot is, and that counts too.
+pub spec fn is_overshoot_of(
+  overshoot: Overshoot,
+  curve: Curve,
+  limits: CheckedLimits,
+  trim: Millimeters,
+) -> Bool {
   0.0 <= overshoot.angle < 360.0
-    and not is_inside(overshoot.position, limits)
+    and (not is_inside(overshoot.position, limits)
+      or (trim != 0.0 and not is_inside_travel(curve, limits, trim)))
     and curve.knots.any(knot => {
-      knot.pose.position == overshoot.position
+      knot.pose.position + trim == overshoot.position
         and (knot.angle == overshoot.angle or knot.angle - 360.0 == overshoot.angle)
     })
 }
 
 // Fails unless the curve that was fitted to the points stays inside the travel at every angle.
-pub fn check_travel(curve: Curve, points: [CheckedPoint], limits: CheckedLimits) fails Refusal {
+pub fn check_travel(curve: Curve, points: [CheckedPoint], limits: CheckedLimits, trim: Millimeters)
+    fails Overshoot {
   proved require every point in points { curve.has_knot_at(point.angle, point.position) }
   proved require every i in 0..curve.knots.size { is_clear_cut(curve.piece(i), limits) }
 
-  claim if fails { fails :overshoot(_) }
-  claim if fails :overshoot(overshoot) { is_overshoot_of(overshoot, curve, limits) }
+  claim if fails Overshoot(overshoot) { is_overshoot_of(overshoot, curve, limits, trim) }
   claim succeeds
-    == (is_inside_travel(curve, limits)
-      and every point in points { limits.min_position <= point.position <= limits.max_position })
+    == (is_inside_travel(curve, limits, trim)
+      and every point in points { is_inside(point.position + trim, limits) })
 
-  if points.any(point => not limits.min_position <= point.position <= limits.max_position) {
-    fail :overshoot(worst_overshoot(curve, limits))
+  if points.any(point => not limits.min_position <= point.position + trim <= limits.max_position) {
+    fail worst_overshoot(curve, limits, trim)
   }
 
   for index in 0..curve.knots.size {
-    if not stays_inside(curve.piece(index), limits) {
-      fail :overshoot(worst_overshoot(curve, limits))
+    if not stays_inside(curve.piece(index), limits, trim) {
+      fail worst_overshoot(curve, limits, trim)
     }
   }
 }
@@ -83,21 +98,24 @@ pub spec fn is_point_outside(
   overshoot: Overshoot,
   points: [CheckedPoint],
   limits: CheckedLimits,
+  trim: Millimeters,
 ) -> Bool {
   not is_inside(overshoot.position, limits)
-    and points.any(point => point.angle == overshoot.angle and point.position == overshoot.position)
+    and points.any(
+      point => point.angle == overshoot.angle and point.position + trim == overshoot.position
+    )
 }
 
 // Fails with the point that's furthest outside the travel, if any is. On a curve that never swings
 // past its points, that's the overshoot, though rounding can put a knot beside it just as far out.
-pub fn check_positions(points: [CheckedPoint], limits: CheckedLimits) fails Refusal {
-  claim succeeds == every point in points { is_inside(point.position, limits) }
-  claim if fails { fails :overshoot(_) }
-  claim if fails :overshoot(overshoot) { is_point_outside(overshoot, points, limits) }
+pub fn check_positions(points: [CheckedPoint], limits: CheckedLimits, trim: Millimeters)
+    fails Overshoot {
+  claim succeeds == every point in points { is_inside(point.position + trim, limits) }
+  claim if fails Overshoot(overshoot) { is_point_outside(overshoot, points, limits, trim) }
 
-  worst = points.max_by(point => distance_outside(point.position, limits)) else return
-  if distance_outside(worst.position, limits) > 0.0 {
-    fail :overshoot(Overshoot { angle: worst.angle, position: worst.position })
+  worst = points.max_by(point => distance_outside(point.position + trim, limits)) else return
+  if distance_outside(worst.position + trim, limits) > 0.0 {
+    fail Overshoot { angle: worst.angle, position: trimmed(worst.position, trim) }
   }
 }
 
@@ -113,35 +131,36 @@ pub fn held_inside(position: F64, limits: CheckedLimits) -> F64 {
 }
 
 // The curve has a knot at each of its extremes, so only those need comparing.
-fn worst_overshoot(curve: Curve, limits: CheckedLimits) -> Overshoot {
-  proved require curve.knots.any(knot => not is_inside(knot.pose.position, limits))
+fn worst_overshoot(curve: Curve, limits: CheckedLimits, trim: Millimeters) -> Overshoot {
+  spec has_knot_outside = curve.knots.any(knot => not is_inside(knot.pose.position + trim, limits))
+  proved require has_knot_outside or (trim != 0.0 and not is_inside_travel(curve, limits, trim))
 
-  claim is_overshoot_of(result, curve, limits)
+  claim is_overshoot_of(result, curve, limits, trim)
   claim every knot in curve.knots {
-    distance_outside(knot.pose.position, limits) <= distance_outside(result.position, limits)
+    distance_outside(knot.pose.position + trim, limits) <= distance_outside(result.position, limits)
   }
 
   var worst = curve.knots[0]
   for index, knot in curve.knots {
     invariant any i in 0..curve.knots.size { identical(worst, curve.knots[i]) }
     invariant every i in 0..index {
-      distance_outside(curve.knots[i].pose.position, limits)
-        <= distance_outside(worst.pose.position, limits)
+      distance_outside(curve.knots[i].pose.position + trim, limits)
+        <= distance_outside(worst.pose.position + trim, limits)
     }
 
-    if distance_outside(knot.pose.position, limits)
-        > distance_outside(worst.pose.position, limits) {
+    if distance_outside(knot.pose.position + trim, limits)
+        > distance_outside(worst.pose.position + trim, limits) {
       worst = knot
     }
   }
 
   proof knots_rise(curve.knots)
   prove worst.angle <= curve.knots[curve.knots.size - 1].angle < 720.0
-  prove distance_outside(worst.pose.position, limits) > 0.0
-  prove not is_inside(worst.pose.position, limits)
+  prove if has_knot_outside { distance_outside(worst.pose.position + trim, limits) > 0.0 }
+  prove if has_knot_outside { not is_inside(worst.pose.position + trim, limits) }
   prove worst.pose.position.abs() <= 1e36
   angle = if worst.angle < revolution { worst.angle } else { worst.angle - revolution }
-  Overshoot { angle, position: worst.pose.position }
+  Overshoot { angle, position: trimmed(worst.pose.position, trim) }
 }
 
 // This is negative for a position that's inside the travel.
