@@ -15,16 +15,16 @@ import ./src/limits { CheckedLimits, Limits }
 import ./src/monotone
 import ./src/motion { Motion, Rpm, motion_at }
 import ./src/points { CheckedPoint, Point, are_valid, in_shaft_order, is_spaced, stands_for }
-import ./src/refusal { Refusal }
+import ./src/refusal { Overshoot, Refusal, TrimRefusal }
 import ./src/rest { cuts_rest, neighbors_rest, rests_among, stands_still }
 import ./src/smooth { cubics_can_be_cut, cuts_are_cubics, is_smooth, steepness_of }
 import ./src/speed { fastest_rpm, keeps_to }
 import ./src/spline
 import ./src/travel {
-  check_positions, check_travel, held_inside, is_clear_cut, is_inside_travel, is_overshoot_of,
-  is_point_outside,
+  check_positions, check_travel, held_inside, is_clear_cut, is_inside, is_inside_travel,
+  is_overshoot_of, is_point_outside, outermost_of, trimmed,
 }
-import ./src/units { wrap_angle }
+import ./src/units { Millimeters, wrap_angle }
 
 // The bytes of heap that a cam needs, for each point of the longest list that it's taught. It
 // covers the curve in use and a new one, but not what the allocator itself adds or wastes.
@@ -36,24 +36,50 @@ export const heap_per_point_with_dwells = 1100
 // It also needs this many for each dwell of that list.
 export const heap_per_dwell = 2200
 
-// The curve that the arm follows, once one has been accepted.
-pub type Cam { profile: Profile? = none }
+// The curve that the arm follows, once one has been accepted, and the trim that's added to it.
+pub type Cam { profile: Profile? = none, pad_trim: Millimeters = 0.0 }
+  claim if @profile is some(profile) { profile.fits(@pad_trim) }
 
-// A curve, the limits that it was accepted for, and how fast it can run within them.
-type Profile { curve: Curve, limits: CheckedLimits, max_rpm: Rpm }
-  claim is_inside_travel(@curve, @limits, 0.0)
+// A curve, the limits that it was accepted for, and how fast it can run within them. Nothing here
+// includes the trim or depends on it, so trims can't pile up.
+type Profile {
+  curve: Curve,
+  limits: CheckedLimits,
+  max_rpm: Rpm,
+  // The lowest and highest of the taught places, which get no allowance for rounding.
+  outermost: [CheckedPoint; 2],
+  has_dwells: Bool,
+}
   claim @max_rpm == fastest_rpm(@curve, @limits)
+  claim every place in @outermost { @curve.has_knot_at(place.angle, place.position) }
+  claim every i in 0..@curve.knots.size { is_clear_cut(@curve.piece(i), @limits) }
+
+// Returns true if the arm stays inside its travel with this trim.
+spec fn Profile.fits(self, trim: Millimeters) -> Bool {
+  is_inside_travel(@curve, @limits, trim)
+    and every place in @outermost { is_inside(place.position + trim, @limits) }
+}
+
+// Fails as teaching this curve under the trim would.
+fn Profile.check_trim(self, trim: Millimeters) fails Overshoot {
+  if @has_dwells { check_positions(@outermost, @limits, trim) }
+  check_travel(@curve, @outermost, @limits, trim)
+}
+
+// Any trim that fits keeps such a position inside the travel, with no allowance for rounding.
+spec fn Profile.spans(self, position: F64) -> Bool {
+  @outermost[0].position <= position <= @outermost[1].position
+}
 
 spec fn Profile.passes_through(self, point: CheckedPoint) -> Bool {
-  @curve.pose_at(point.angle).position == point.position
-    and @limits.min_position <= point.position <= @limits.max_position
+  @curve.pose_at(point.angle).position == point.position and @spans(point.position)
 }
 
 spec fn Profile.dwells_in(self, dwell: Dwell) -> Bool {
   wrap_angle(dwell.start_angle) is some(start)
     and wrap_angle(dwell.end_angle) is some(end)
     and stands_still(@curve, start, end, dwell.position)
-    and @limits.min_position <= dwell.position <= @limits.max_position
+    and @spans(dwell.position)
 }
 
 spec fn Profile.honors(self, point: Point, dwells: [Dwell]) -> Bool {
@@ -70,11 +96,12 @@ pub type Fault =
   // The shaft's speed isn't finite, or is beyond `max_magnitude`.
   | bad_rpm
 
-// Makes a cam that has no curve yet.
+// Makes a cam that has no curve yet, and a trim of 0.
 export fn Cam.new() -> Cam { Cam {} }
 
 // Fits a curve through the points, which may be in any order, puts it in use, and returns its
-// `max_rpm`. If it's refused, the previous curve stays in use, with its own limits and speed.
+// `max_rpm`. If it's refused, the previous curve stays in use, with its own limits and speed. The
+// points are given without the trim. That stays in force, and is added when the travel is checked.
 export fn Cam.teach(edit self, points: [Point], limits: Limits) -> F64 fails Refusal {
   // A refused curve changes nothing.
   claim if fails { identical(self, old self) }
@@ -137,7 +164,7 @@ export fn Cam.teach(edit self, points: [Point], limits: Limits) -> F64 fails Ref
 
   claim if fails :overshoot(overshoot) {
     checked = limits.checked()
-    is_overshoot_of(overshoot, curve_through(in_shaft_order(points), checked), checked, 0.0)
+    is_overshoot_of(overshoot, curve_through(in_shaft_order(points), checked), checked, @pad_trim)
   }
 
   claim never panics
@@ -150,10 +177,11 @@ export fn Cam.teach(edit self, points: [Point], limits: Limits) -> F64 fails Ref
   proof taught_points_are_apart(points, ordered, least_gap)
 
   curve = curve_through(ordered, checked_limits)
-  check_travel(curve, ordered, checked_limits, 0.0) catch place { fail :overshoot(place) }
+  check_travel(curve, ordered, checked_limits, @pad_trim) catch place { fail :overshoot(place) }
 
   max_rpm = fastest_rpm(curve, checked_limits)
-  @profile = Profile { curve, limits: checked_limits, max_rpm }
+  outermost = outermost_of(ordered)
+  @profile = Profile { curve, limits: checked_limits, max_rpm, outermost, has_dwells: false }
   max_rpm
 }
 
@@ -248,8 +276,8 @@ export fn Cam.teach_with_dwells(edit self, points: [Point], dwells: [Dwell], lim
 
   claim if not dwells.is_empty() and fails :overshoot(overshoot) {
     (places, checked) = (places_of(points, dwells), limits.checked())
-    is_point_outside(overshoot, places, checked, 0.0)
-      or is_overshoot_of(overshoot, curve_with_dwells(places, checked), checked, 0.0)
+    is_point_outside(overshoot, places, checked, @pad_trim)
+      or is_overshoot_of(overshoot, curve_with_dwells(places, checked), checked, @pad_trim)
   }
 
   claim never panics
@@ -261,13 +289,14 @@ export fn Cam.teach_with_dwells(edit self, points: [Point], dwells: [Dwell], lim
   least_gap = limits.checked_least_gap()
   places = places_of(points, dwells)
   check_gaps(places, least_gap)
-  check_positions(places, checked_limits, 0.0) catch place { fail :overshoot(place) }
+  check_positions(places, checked_limits, @pad_trim) catch place { fail :overshoot(place) }
 
   curve = curve_with_dwells(places, checked_limits)
-  check_travel(curve, places, checked_limits, 0.0) catch place { fail :overshoot(place) }
+  check_travel(curve, places, checked_limits, @pad_trim) catch place { fail :overshoot(place) }
 
   max_rpm = fastest_rpm(curve, checked_limits)
-  accepted = Profile { curve, limits: checked_limits, max_rpm }
+  outermost = outermost_of(places)
+  accepted = Profile { curve, limits: checked_limits, max_rpm, outermost, has_dwells: true }
   proof places_suffice(accepted, places, points, dwells)
   @profile = accepted
   max_rpm
@@ -314,20 +343,35 @@ proof fn places_suffice(
 // backward. It's `max_magnitude` if the arm never moves, and none until a curve has been accepted.
 export fn Cam.max_rpm(self) -> F64? { @profile?.max_rpm }
 
+// Replaces the trim, in mm, which is added to the arm's position at every angle, on this curve and
+// on any that's taught later. It takes over at once. If it's refused, the previous trim stays.
+export fn Cam.set_trim(edit self, trim: F64) fails TrimRefusal {
+  checked_trim = Millimeters.of(trim) else fail :bad_trim
+  if @profile is some(profile) {
+    profile.check_trim(checked_trim) catch place { fail :overshoot(place) }
+  }
+
+  @pad_trim = checked_trim
+}
+
+// Returns the trim that's in force, in mm.
+export fn Cam.trim(self) -> F64 { @pad_trim }
+
 // Returns the arm's motion when the shaft is at `angle`, on any revolution, and turns steadily at
 // `rpm`, which is negative if it runs backward. Above `max_rpm`, that motion may break a limit.
+// The position includes the trim.
 export fn Cam.follow(self, angle: F64, rpm: F64) -> Motion fails Fault {
   // The arm is never sent outside its travel, whatever the shaft does.
   claim if succeeds and @profile is some(profile) {
     profile.limits.min_position <= result.position <= profile.limits.max_position
   }
 
-  // It's exactly on the curve wherever that's inside the travel, and elsewhere it's off by no more
-  // than a rounding error.
+  // It's exactly on the curve plus the trim wherever that's inside the travel, and elsewhere it's
+  // off by no more than a rounding error.
   claim if succeeds and @profile is some(profile) and wrap_angle(angle) is some(wrapped) {
-    position = profile.curve.pose_at(wrapped).position
-    is_inside = profile.limits.min_position <= position <= profile.limits.max_position
-    if is_inside { result.position == position } else { (result.position - position).abs() <= 1e-6 }
+    position = profile.curve.pose_at(wrapped).position + @trim()
+    is_in = profile.limits.min_position <= position <= profile.limits.max_position
+    if is_in { result.position == position } else { (result.position - position).abs() <= 1e-6 }
   }
 
   // Its speed and acceleration are the curve's slope and bend there, in seconds. One rpm is 360
@@ -358,7 +402,7 @@ export fn Cam.follow(self, angle: F64, rpm: F64) -> Motion fails Fault {
 
   motion = motion_at(profile.curve.pose_at(shaft_angle), shaft_rpm)
   prove if rpm.abs() <= profile.max_rpm { keeps_to(motion, profile.limits) }
-  Motion { ..motion, position: held_inside(motion.position, profile.limits) }
+  Motion { ..motion, position: held_inside(trimmed(motion.position, @pad_trim), profile.limits) }
 }
 
 // Without dwells, the two ways to teach give the same answer, and leave the same cam.

@@ -1,6 +1,6 @@
 import math { pi }
 import random
-import ./src/refusal { Neighbors, Overlap, Overshoot }
+import ./src/refusal { Neighbors, Overlap }
 import ./tests/dial { Dial, all_marks, degrees_per_mark, marks }
 import ./tests/model { Model, Sketch, points_of }
 import ./tests/scatter { angles_between, scaled, scatter }
@@ -881,4 +881,145 @@ test "awkward dwells are either refused or followed safely" (
     expect motion.speed.abs() <= rate and motion.acceleration.abs() <= rate
     expect cam.follow(angle, 1e9).acceleration.is_finite()
   }
+}
+
+fn with_trim(take cam: Cam, trim: F64) -> Cam {
+  cam.set_trim(trim)
+  cam
+}
+
+fn wine_with(trim: F64) -> Cam { with_trim(taught(wine, labeler()), trim) }
+fn position_at(cam: Cam, angle: F64) -> F64 { cam.follow(angle, 100.0).position }
+
+test "a trim is added to the arm's position, and leaves its speed alone" {
+  (cam, direction) = (wine_with(2.5), each(1.0, -1.0))
+  expect cam.trim() == 2.5 and recommended(cam).to_fixed(1) == "150.0"
+  expect position_at(cam, 0.0) == 12.5 and position_at(cam, 180.0) == 107.5
+
+  motion = cam.follow(90.0, 100.0 * direction)
+  expect motion.position.is_near(60.0, 1e-9) and motion.speed.is_near(600.0 * direction, 1e-9)
+}
+
+test "a trim replaces the one before, and trims don't pile up" {
+  untrimmed = taught(wine, labeler())
+  var cam = with_trim(wine_with(2.5), -1.0)
+  expect cam.trim() == -1.0 and position_at(cam, 90.0).is_near(56.5, 1e-9)
+
+  for _ in 0..1000 {
+    cam.set_trim(0.1)
+    cam.set_trim(-0.3)
+  }
+
+  cam.set_trim(0.0)
+  for angle in 0..360 {
+    expect cam.follow(F64(angle), 100.0) == untrimmed.follow(F64(angle), 100.0)
+  }
+}
+
+test "a trim may be set before any curve is taught" {
+  var cam = Cam()
+  expect cam.trim() == 0.0
+  cam.set_trim(3.0)
+  expect cam.max_rpm() is none
+  expect cam.follow(0.0, 0.0) fails :not_taught
+
+  expect cam.teach(wine, labeler()).to_fixed(1) == "150.0"
+  expect position_at(cam, 0.0) == 13.0 and position_at(cam, 180.0) == 108.0
+}
+
+test "a trim stays in force when dwells are taught, and moves them too" {
+  var cam = wine_with(1.5)
+  dwells = [dwell(330.0, 30.0, 5.0), dwell(150.0, 210.0, 105.0)]
+  expect cam.teach_with_dwells([], dwells, labeler()).to_fixed(1) == "96.0" and cam.trim() == 1.5
+  for angle in [330.0, 0.0, 30.0] { expect cam.follow(angle, 80.0) == still_at(6.5) }
+  for angle in [150.0, 180.0, 210.0] { expect cam.follow(angle, 80.0) == still_at(106.5) }
+
+  motion = cam.follow(90.0, 80.0)
+  expect motion.position.is_near(56.5, 1e-9) and motion.speed.is_near(750.0, 1e-9)
+}
+
+test "a bad trim is refused, and changes nothing" {
+  bad = each(2e9, just_beyond(1e9), F64.nan(), F64.infinity()) * each(1.0, -1.0)
+  var untaught = Cam(), cam = wine_with(2.0)
+  expect untaught.set_trim(bad) fails :bad_trim
+  expect untaught.trim() == 0.0
+
+  expect cam.set_trim(bad) fails :bad_trim
+  expect cam.trim() == 2.0 and position_at(cam, 90.0).is_near(59.5, 1e-9)
+}
+
+test "a trim may reach ±1e9" {
+  edge = each(1e9, -1e9)
+  var cam = with_trim(Cam(), edge)
+  _ = cam.teach(points([(0.0, -edge)]), labeler())
+  expect cam.trim() == edge and position_at(cam, 90.0) == 0.0
+}
+
+test "teaching again doesn't add the trim again, and each cam has its own" {
+  var cam = wine_with(2.0)
+  expect cam.teach(wine_and([(420.1, 30.0)]), labeler()) fails :too_close(pair)
+    and are_at(pair, 60.0, 60.1)
+  expect position_at(cam, 90.0).is_near(59.5, 1e-9)
+
+  _ = cam.teach(wine, labeler())
+  expect position_at(cam, 90.0).is_near(59.5, 1e-9)
+
+  second = taught(wine, labeler())
+  expect second.trim() == 0.0 and position_at(second, 90.0).is_near(57.5, 1e-9)
+}
+
+fn Overshoot.is_at(self, angle: F64, position: F64) -> Bool {
+  @angle.is_near(angle, 1e-9) and @position.is_near(position, 1e-9)
+}
+
+test "a trim that would leave the travel is refused with the angle, and changes nothing" {
+  (trim, angle, position) =
+    each((15.5, 180.0, 120.5), (-11.0, 0.0, -1.0), (1e9, 180.0, 1e9 + 105.0))
+  var cam = wine_with(2.0)
+  expect cam.set_trim(trim) fails :overshoot(place) and place.is_at(angle, position)
+  expect cam == wine_with(2.0)
+}
+
+test "so is a curve that the trim would take outside" {
+  var cam = wine_with(10.0)
+  expect cam.teach(bulge(0.0), labeler()) fails :overshoot(place) and place.is_at(180.0, 122.5)
+  expect cam.teach_with_dwells([], [home, dwell(150.0, 210.0, 111.0)], labeler()) fails :overshoot(
+    end
+  ) and end.is_at(150.0, 121.0)
+  expect cam == wine_with(10.0)
+}
+
+test "a trim may take the arm to the very end of the travel, but not a taught place past it" {
+  expect position_at(wine_with(15.0), 180.0) == 120.0 and position_at(wine_with(-10.0), 0.0) == 0.0
+  expect wine_with(15.0 + 1e-12) fails TrimRefusal.overshoot(_)
+  expect wine_with(-10.0 - 1e-12) fails TrimRefusal.overshoot(_)
+
+  var cam = dwelling([home, press])
+  expect cam.set_trim(-5e-324) fails :overshoot(low) and low.angle == 30.0
+  expect cam.set_trim(20.0 + 1e-12) fails :overshoot(high) and high.angle == 150.0
+  cam.set_trim(20.0)
+  expect cam.follow(180.0, 80.0) == still_at(120.0)
+}
+
+test "between taught points, a trim gets the allowance for rounding, and no more" {
+  var cam = taught(bulge(0.0), labeler())
+  expect cam.set_trim(7.5 + 1.01e-9) fails :overshoot(place) and place.angle.is_near(180.0, 1e-9)
+  cam.set_trim(7.5 + 0.99e-9)
+  expect position_at(cam, 180.0) == 120.0
+}
+
+test "a curve that only fits because of the trim is accepted, and then needs one" {
+  var cam = with_trim(Cam(), -2.0)
+  _ = cam.teach_with_dwells([], [dwell(330.0, 30.0, 5.0), dwell(150.0, 210.0, 121.0)], labeler())
+  expect cam.set_trim(0.0) fails :overshoot(place) and place.is_at(150.0, 121.0)
+  expect cam.follow(180.0, 80.0) == still_at(119.0)
+}
+
+test "a trim is judged by the travel of the curve in use, and not that of one that was refused" {
+  var cam = taught(wine, labeler())
+  expect cam.teach([], roomy) fails :no_points
+  expect cam.set_trim(50.0) fails :overshoot(_)
+
+  _ = cam.teach(wine, roomy)
+  expect cam.set_trim(50.0) succeeds
 }

@@ -12,7 +12,7 @@ pub type Refusal =
   | bad_max_speed
   // The acceleration limit isn't in that range.
   | bad_max_acceleration
-  // The curve leaves the arm's travel, at a taught point or between two.
+  // The curve plus the trim leaves the arm's travel, at a taught point or between two.
   | overshoot(Overshoot)
   // The least gap isn't from 0 to 180 degrees.
   | bad_least_gap
@@ -23,6 +23,13 @@ pub type Refusal =
   | bad_dwell(Size)
   // Two dwells overlap or touch.
   | overlapping_dwells(Overlap)
+
+// Why a new trim wasn't accepted.
+pub type TrimRefusal =
+  // It isn't finite, or is beyond `max_magnitude`.
+  | bad_trim
+  // It would take the curve that's in use outside the arm's travel.
+  | overshoot(Overshoot)
 
 // Where a curve goes furthest outside the arm's travel. The angle is from 0 up to 360, and
 // the position includes the trim.

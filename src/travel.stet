@@ -119,6 +119,23 @@ pub fn check_positions(points: [CheckedPoint], limits: CheckedLimits, trim: Mill
   }
 }
 
+// Returns the lowest and the highest of the points. Any trim that keeps those inside the travel
+// keeps them all there.
+pub fn outermost_of(points: [CheckedPoint]) -> [CheckedPoint; 2] {
+  require not points.is_empty()
+
+  claim points.has(result[0]) and points.has(result[1])
+  claim every point in points { result[0].position <= point.position <= result[1].position }
+
+  var lowest = points[0], highest = points[0]
+  for point in points {
+    if point.position < lowest.position { lowest = point }
+    if point.position > highest.position { highest = point }
+  }
+
+  [lowest, highest]
+}
+
 // Removes the rounding error that `check_travel` allows.
 pub fn held_inside(position: F64, limits: CheckedLimits) -> F64 {
   proved require limits.min_position - 1e-9 <= position <= limits.max_position + 1e-9

@@ -3,8 +3,8 @@
 // Angles are in degrees.
 pub const revolution = 360.0
 
-// No position, limit or shaft speed may be larger than this. It's far beyond any machine, and is
-// only here so that the arithmetic can't overflow.
+// No position, trim, limit or shaft speed may be larger than this. It's far beyond any machine, and
+// is only here so that the arithmetic can't overflow.
 export const max_magnitude = 1e9
 
 pub type Angle = F64 where 0.0 <= it < revolution
