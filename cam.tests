@@ -1023,3 +1023,107 @@ test "a trim is judged by the travel of the curve in use, and not that of one th
   _ = cam.teach(wine, roomy)
   expect cam.set_trim(50.0) succeeds
 }
+
+// Teaches rising points in either way. With dwells, the first two become the ends of one.
+fn teach_drawn(edit cam: Cam, drawn: [Point], has_dwell: Bool, limits: Limits) -> Overshoot? {
+  {
+    if has_dwell and drawn is [from, to, ..] {
+      _ = cam.teach_with_dwells(drawn[2..], [dwell(from.angle, to.angle, from.position)], limits)
+    } else {
+      _ = cam.teach(drawn, limits)
+    }
+  } catch Refusal.overshoot(overshoot) {
+    return overshoot
+  }
+
+  none
+}
+
+fn overshoot_of_trim(edit cam: Cam, trim: F64) -> Overshoot? {
+  cam.set_trim(trim) catch TrimRefusal.overshoot(overshoot) { return overshoot }
+  none
+}
+
+test "a trim is refused just when the model, plus the trim, leaves the travel" (sketch: Sketch) {
+  (sketched, model) = (points_of(sketch), Model(points_of(sketch)))
+  (low, high) = model.range(0)
+  var cam = taught(sketched, travel(low - 2.0, high + 3.0))
+
+  for (room, extreme) in [(-2.0, low), (3.0, high)] {
+    (inside, outside) = (room * (1.0 - 1e-5), room * (1.0 + 1e-5))
+    cam.set_trim(inside)
+    overshoot = overshoot_of_trim(edit cam, outside) else panic("it's refused")
+    expect overshoot.position.is_near(extreme + outside, 1e-5)
+    expect model.derivative(0, overshoot.angle).is_near(extreme, 1e-5)
+
+    for angle in angles_between(sketched, 4) {
+      expect position_at(cam, angle).is_near(model.derivative(0, angle) + inside, 1e-6)
+    }
+  }
+}
+
+test "after any run of trims and curves, a cam is like a new one that got only the last" (
+  seed: Int,
+) {
+  var rng = random.new(seed), cam = Cam(), untrimmed = Cam(), trim = 0.0
+  bottles =
+    List.filled_by(3, i => reaching(scatter(rng.below(1 << 40), 12, 0.5), 30.0 * F64(i + 1)))
+  var last: (Int, Bool, Limits)? = none
+  for _ in 0..20 {
+    if rng.chance(0.5) {
+      wanted = 3.7 * F64(rng.between(-10, 10))
+      if overshoot_of_trim(edit cam, wanted) is none { trim = wanted }
+    } else {
+      (bottle, has_dwell) = (rng.below(3), rng.chance(0.5))
+      limits = travel(-50.0 - 50.0 * rng.float(), 50.0 + 50.0 * rng.float())
+      if teach_drawn(edit cam, bottles[bottle], has_dwell, limits) is none {
+        last = (bottle, has_dwell, limits)
+        expect teach_drawn(edit untrimmed, bottles[bottle], has_dwell, roomy) is none
+      }
+    }
+
+    expect cam.trim() == trim
+    (bottle, has_dwell, limits) = last else continue
+    var fresh = with_trim(Cam(), trim)
+    expect teach_drawn(edit fresh, bottles[bottle], has_dwell, limits) is none
+    expect cam == fresh and cam.max_rpm() == untrimmed.max_rpm()
+
+    for angle in knot_angles(untrimmed) + angles_between(bottles[bottle], 3) {
+      plain = untrimmed.follow(angle, 80.0)
+      expect cam.follow(angle, 80.0) == Motion { ..plain, position: plain.position + trim }
+      expect limits.min_position <= plain.position + trim <= limits.max_position
+    }
+  }
+}
+
+test "a trim gets the same answer before a curve is taught as after it" (
+  seed: Int,
+  has_dwell: Bool,
+) {
+  drawn = reaching(scatter(seed, 24, each(0.5, 1e-9)), 100.0)
+  (limits, trim) = (travel(-120.0, 120.0), each(-150.0, -20.0, 0.1, 20.0, 150.0))
+  var after = Cam(), before = with_trim(Cam(), trim)
+  expect teach_drawn(edit after, drawn, has_dwell, limits) is none
+
+  overshoot = overshoot_of_trim(edit after, trim)
+  expect teach_drawn(edit before, drawn, has_dwell, limits) == overshoot
+  if overshoot is some(place) {
+    expect place.position.abs() > 120.0
+  } else {
+    expect before == after
+  }
+}
+
+test "among crowded points, a trim may fill the travel" (seed: Int, has_dwell: Bool) {
+  reach = each(100.0, 1e4, 1e6, 4e8)
+  (drawn, trim) = (reaching(crowded(seed), reach), reach * each(0.013, -0.7))
+  var wide = Cam(), cam = with_trim(Cam(), trim)
+  expect teach_drawn(edit wide, drawn, has_dwell, travel(-1e9, 1e9)) is none
+  (low, high) = extent_of((wide.profile else panic("it was taught")).curve)
+
+  // On a travel of kilometers, rounding is more than the allowance.
+  room = if reach < 1e6 { 0.0 } else { 1e-13 * reach }
+  limits = travel(low + trim - room, high + trim + room)
+  expect teach_drawn(edit cam, drawn, has_dwell, limits) is none
+  expect cam.set_trim(trim + each(1.0, -1.0) * (2.0 * room + 2e-9)) fails :overshoot(_)
+}
