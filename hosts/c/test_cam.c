@@ -125,6 +125,32 @@ static void test_the_measured_motion(cam_Cam *cam) {
   }
 }
 
+static bool set_trim(cam_Cam *cam, double trim) {
+  return cam_Cam_set_trim(cam, trim).kind == cam_NothingOrTrimRefusal_ok;
+}
+
+static cam_TrimRefusal refusal_of_trim(cam_Cam *cam, double trim) {
+  cam_NothingOrTrimRefusal answer = cam_Cam_set_trim(cam, trim);
+  EXPECT(answer.kind == cam_NothingOrTrimRefusal_failed);
+  return answer.failed;
+}
+
+static void test_the_trim(cam_Cam *cam) {
+  EXPECT(cam_Cam_trim(cam) == 0 && set_trim(cam, 2.5));
+
+  cam_Refusal refusal = refusal_of(cam, stroke, 2);
+  EXPECT(refusal.kind == cam_Refusal_overshoot && is_near(refusal.overshoot.position, 92.5));
+
+  const cam_Point shorter[] = {{0, 10}, {180, 80}};
+  teach(cam, shorter, 2);
+  EXPECT(refusal_of_trim(cam, NAN).kind == cam_TrimRefusal_bad_trim);
+
+  cam_TrimRefusal too_far = refusal_of_trim(cam, 11);
+  EXPECT(too_far.kind == cam_TrimRefusal_overshoot);
+  EXPECT(is_near(too_far.overshoot.angle, 180) && is_near(too_far.overshoot.position, 91));
+  EXPECT(cam_Cam_trim(cam) == 2.5 && follow(cam, 180, 30).position == 82.5);
+}
+
 static void test_a_million_points(cam_Cam *cam) {
   enum { COUNT = 1000000 };
   cam_Point *points = malloc(COUNT * sizeof *points);
@@ -137,6 +163,9 @@ static void test_a_million_points(cam_Cam *cam) {
   // The wave's top speed is 40 mm for each radian.
   EXPECT(is_near(teach(cam, points, COUNT), arm.max_speed / 40 * 60 / (2 * M_PI)));
   for (int i = 0; i < COUNT; i++) EXPECT(follow(cam, points[i].angle, 1).position == points[i].position);
+
+  EXPECT(is_near(refusal_of_trim(cam, 5.5).overshoot.position, 90.5) && set_trim(cam, 5));
+  for (int i = 0; i < COUNT; i++) EXPECT(follow(cam, points[i].angle, 1).position == points[i].position + 5);
 
   // Only the last gap of the revolution is short, once the point before 0 has moved toward it.
   cam_Limits limits = arm;
@@ -197,6 +226,7 @@ static void test_a_million_dwells(cam_Cam *cam) {
     EXPECT(follow(cam, points[i].angle, 1).position == points[i].position);
   }
 
+  EXPECT(refusal_of_trim(cam, 0.5).overshoot.position == 90.5 && set_trim(cam, 0));
   free(dwells);
   free(points);
 }
@@ -216,6 +246,7 @@ int main(void) {
   run(test_the_least_gap);
   run(test_the_recommended_speed);
   run(test_the_measured_motion);
+  run(test_the_trim);
   run(test_a_million_points);
   run(test_dwells);
   run(test_a_million_dwells);
