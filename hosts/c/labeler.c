@@ -130,6 +130,10 @@ static void run(Machine *machine, int direction) {
          acceleration);
 }
 
+static void print_overshoot(cam_Overshoot overshoot) {
+  printf("the arm would reach %.1f mm at %.1f degrees\n", overshoot.position, overshoot.angle);
+}
+
 static void print_refusal(cam_Refusal refusal) {
   switch (refusal.kind) {
     case cam_Refusal_no_points:
@@ -148,8 +152,7 @@ static void print_refusal(cam_Refusal refusal) {
       puts("the arm's limits are out of range");
       break;
     case cam_Refusal_overshoot:
-      printf("the arm would reach %.1f mm at %.1f degrees\n", refusal.overshoot.position,
-             refusal.overshoot.angle);
+      print_overshoot(refusal.overshoot);
       break;
     case cam_Refusal_too_close:
       printf("the points at %.3f and %.3f degrees are too close\n", refusal.too_close.first_angle,
@@ -205,6 +208,22 @@ static void teach_with_dwells(Machine *machine, const char *bottle, cam_PointSli
                   cam_Cam_teach_with_dwells(&machine->cam, points, dwells, &machine->limits));
 }
 
+// A new trim takes over at once too, so it's also set with the shaft stopped.
+static void set_trim(Machine *machine, double trim) {
+  cam_NothingOrTrimRefusal answer = cam_Cam_set_trim(&machine->cam, trim);
+  printf("Trim of %.1f mm: ", trim);
+  if (answer.kind == cam_NothingOrTrimRefusal_ok) {
+    puts("accepted");
+    bool has_curve = cam_Cam_max_rpm(&machine->cam).is_some;
+    if (has_curve) glide(&machine->servo, follow(machine).position);
+  } else if (answer.failed.kind == cam_TrimRefusal_overshoot) {
+    printf("refused, ");
+    print_overshoot(answer.failed.overshoot);
+  } else {
+    puts("refused, it's out of range");
+  }
+}
+
 int main(void) {
   Machine machine = {.limits = arm};
   cam_Cam_new(&machine.cam);
@@ -224,6 +243,12 @@ int main(void) {
 
   teach_with_dwells(&machine, "Beer bottle", (cam_PointSlice){beer_bottle, COUNT(beer_bottle)},
                     (cam_DwellSlice){beer_bottle_dwells, COUNT(beer_bottle_dwells)});
+  run(&machine, 1);
+
+  // The pad has been changed. The arm picks up its labels at the very end of its travel, so this
+  // bottle can only be trimmed upward.
+  set_trim(&machine, -0.5);
+  set_trim(&machine, 0.5);
   run(&machine, 1);
 
   cam_drop_Cam(&machine.cam);

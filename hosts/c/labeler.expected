@@ -8,3 +8,6 @@ Wide flask: refused, the arm would reach 133.8 mm at 178.4 degrees
 Wine bottle again: refused, the points at 60.000 and 60.100 degrees are too close
 Beer bottle: accepted, up to 81.0 rpm
   at 79.3 rpm: 0.0 to 100.0 mm, up to 773 mm/s and 14402 mm/s^2
+Trim of -0.5 mm: refused, the arm would reach -0.5 mm at 30.0 degrees
+Trim of 0.5 mm: accepted
+  at 79.3 rpm: 0.5 to 100.5 mm, up to 773 mm/s and 14400 mm/s^2

@@ -76,10 +76,33 @@ static void test_any_run_of_bottles_with_dwells(void) {
   cam_drop_Cam(&machine.cam);
 }
 
+// The trim is changed before each bottle and after it. Either may be refused for the other's sake.
+static void test_any_run_of_trims(void) {
+  Machine machine = {.limits = arm};
+  cam_Cam_new(&machine.cam);
+  int accepted = 0;
+  for (int round = 0; round < 1000; round++) {
+    cam_Point points[] = {{60, 120 * drand48()}, {180, 120 * drand48()}, {300, 120 * drand48()}};
+    cam_Dwell dwell = {330, 30, 120 * drand48()};
+    set_trim(&machine, 40 * drand48() - 20);
+    teach_with_dwells(&machine, "Bottle", (cam_PointSlice){points, COUNT(points)},
+                      (cam_DwellSlice){&dwell, round % 2});
+
+    double trim = 40 * drand48() - 20;
+    set_trim(&machine, trim);
+    accepted += cam_Cam_trim(&machine.cam) == trim;
+    run(&machine, round % 3 ? 1 : -1);
+  }
+
+  EXPECT(accepted > 500 && accepted < 900);
+  cam_drop_Cam(&machine.cam);
+}
+
 int main(void) {
   srand48(1);
   test_any_run_of_bottles();
   test_any_run_of_bottles_with_dwells();
+  test_any_run_of_trims();
   test_speeding_up();
   test_gliding_to_the_ends_of_the_travel();
 }
