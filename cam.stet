@@ -21,10 +21,10 @@ import ./src/smooth { cubics_can_be_cut, cuts_are_cubics, is_smooth, steepness_o
 import ./src/speed { fastest_rpm, keeps_to }
 import ./src/spline
 import ./src/travel {
-  check_positions, check_travel, held_inside, is_clear_cut, is_inside, is_inside_travel,
-  is_overshoot_of, is_point_outside, outermost_of, trimmed,
+  check_positions, check_travel, equals_are_as_near, held_inside, is_clear_cut, is_inside,
+  is_inside_travel, is_overshoot_of, is_point_outside, outermost_of, stays_near_travel, trimmed,
 }
-import ./src/units { Millimeters, wrap_angle }
+import ./src/units { Millimeters, trim_keeps_order, wrap_angle }
 
 // The bytes of heap that a cam needs, for each point of the longest list that it's taught. It
 // covers the curve in use and a new one, but not what the allocator itself adds or wastes.
@@ -39,6 +39,8 @@ export const heap_per_dwell = 2200
 // The curve that the arm follows, once one has been accepted, and the trim that's added to it.
 pub type Cam { profile: Profile? = none, pad_trim: Millimeters = 0.0 }
   claim if @profile is some(profile) { profile.fits(@pad_trim) }
+  // Every taught position, plus the trim, is inside the travel with no allowance for rounding.
+  claim if @profile is some(profile) { profile.has_span_inside(@pad_trim) }
 
 // A curve, the limits that it was accepted for, and how fast it can run within them. Nothing here
 // includes the trim or depends on it, so trims can't pile up.
@@ -66,9 +68,27 @@ fn Profile.check_trim(self, trim: Millimeters) fails Overshoot {
   check_travel(@curve, @outermost, @limits, trim)
 }
 
-// Any trim that fits keeps such a position inside the travel, with no allowance for rounding.
 spec fn Profile.spans(self, position: F64) -> Bool {
   @outermost[0].position <= position <= @outermost[1].position
+}
+
+spec fn Profile.has_span_inside(self, trim: Millimeters) -> Bool {
+  every position: Millimeters {
+    if @spans(position) { is_inside(position + trim, @limits) }
+  }
+}
+
+proof fn outermost_suffice(profile: Profile, trim: Millimeters) {
+  require profile.fits(trim)
+
+  claim profile.has_span_inside(trim)
+
+  prove every position: Millimeters {
+    if profile.spans(position) { is_inside(position + trim, profile.limits) }
+  } by {
+    trim_keeps_order(profile.outermost[0].position, position, trim)
+    trim_keeps_order(profile.outermost[1].position, position, trim)
+  }
 }
 
 spec fn Profile.passes_through(self, point: CheckedPoint) -> Bool {
@@ -97,14 +117,19 @@ pub type Fault =
   | bad_rpm
 
 // Makes a cam that has no curve yet, and a trim of 0.
-export fn Cam.new() -> Cam { Cam {} }
+export fn Cam.new() -> Cam {
+  claim result.trim() == 0.0 and result.max_rpm() is none
+
+  Cam {}
+}
 
 // Fits a curve through the points, which may be in any order, puts it in use, and returns its
 // `max_rpm`. If it's refused, the previous curve stays in use, with its own limits and speed. The
 // points are given without the trim. That stays in force, and is added when the travel is checked.
 export fn Cam.teach(edit self, points: [Point], limits: Limits) -> F64 fails Refusal {
-  // A refused curve changes nothing.
+  // A refused curve changes nothing, and no curve changes the trim.
   claim if fails { identical(self, old self) }
+  claim identical(@trim(), (old self).trim())
 
   // An accepted one is held to the caller's own limits, and to the speed that the caller is told.
   claim if succeeds {
@@ -181,7 +206,9 @@ export fn Cam.teach(edit self, points: [Point], limits: Limits) -> F64 fails Ref
 
   max_rpm = fastest_rpm(curve, checked_limits)
   outermost = outermost_of(ordered)
-  @profile = Profile { curve, limits: checked_limits, max_rpm, outermost, has_dwells: false }
+  accepted = Profile { curve, limits: checked_limits, max_rpm, outermost, has_dwells: false }
+  proof outermost_suffice(accepted, @pad_trim)
+  @profile = accepted
   max_rpm
 }
 
@@ -208,8 +235,9 @@ export fn Cam.teach_with_dwells(edit self, points: [Point], dwells: [Dwell], lim
   spec is_consistent =
     has_good_numbers and not has_overlap(dwells) and not is_contradicted(points, dwells)
 
-  // A refused curve changes nothing.
+  // A refused curve changes nothing, and no curve changes the trim.
   claim if fails { identical(self, old self) }
+  claim identical(@trim(), (old self).trim())
 
   // An accepted one is held to the caller's own limits, and to the speed that the caller is told.
   claim if succeeds {
@@ -297,6 +325,7 @@ export fn Cam.teach_with_dwells(edit self, points: [Point], dwells: [Dwell], lim
   max_rpm = fastest_rpm(curve, checked_limits)
   outermost = outermost_of(places)
   accepted = Profile { curve, limits: checked_limits, max_rpm, outermost, has_dwells: true }
+  proof outermost_suffice(accepted, @pad_trim)
   proof places_suffice(accepted, places, points, dwells)
   @profile = accepted
   max_rpm
@@ -346,9 +375,30 @@ export fn Cam.max_rpm(self) -> F64? { @profile?.max_rpm }
 // Replaces the trim, in mm, which is added to the arm's position at every angle, on this curve and
 // on any that's taught later. It takes over at once. If it's refused, the previous trim stays.
 export fn Cam.set_trim(edit self, trim: F64) fails TrimRefusal {
+  // An accepted trim replaces the one before and changes nothing else. A refused one changes
+  // nothing.
+  claim if succeeds { identical(@trim(), trim) } else { identical(self, old self) }
+  claim identical(@profile, old @profile)
+
+  // A trim that's in range is only refused if the curve in use doesn't fit, at a place that's
+  // named.
+  claim (fails :bad_trim) == not -1e9 <= trim <= 1e9
+  claim (fails :overshoot(_))
+    == (-1e9 <= trim <= 1e9 and @profile is some(profile) and not profile.fits(trim))
+  claim if fails :overshoot(overshoot) and @profile is some(profile) {
+    is_point_outside(overshoot, profile.outermost, profile.limits, trim)
+      or is_overshoot_of(overshoot, profile.curve, profile.limits, trim)
+  }
+
+  claim never panics
+  claim never allocates
+  claim never frees
+  claim terminates
+
   checked_trim = Millimeters.of(trim) else fail :bad_trim
   if @profile is some(profile) {
     profile.check_trim(checked_trim) catch place { fail :overshoot(place) }
+    proof outermost_suffice(profile, checked_trim)
   }
 
   @pad_trim = checked_trim
@@ -401,8 +451,12 @@ export fn Cam.follow(self, angle: F64, rpm: F64) -> Motion fails Fault {
   shaft_rpm = Rpm.of(rpm) else fail :bad_rpm
 
   motion = motion_at(profile.curve.pose_at(shaft_angle), shaft_rpm)
+  proof stays_near_travel(profile.curve, profile.limits, @pad_trim, shaft_angle)
   prove if rpm.abs() <= profile.max_rpm { keeps_to(motion, profile.limits) }
-  Motion { ..motion, position: held_inside(trimmed(motion.position, @pad_trim), profile.limits) }
+  wanted = trimmed(motion.position, @pad_trim)
+  held = held_inside(wanted, profile.limits)
+  proof equals_are_as_near(held, wanted, motion.position + @pad_trim)
+  Motion { ..motion, position: held }
 }
 
 // Without dwells, the two ways to teach give the same answer, and leave the same cam.
@@ -419,4 +473,23 @@ pub fn teaches_alike(cam: Cam, points: [Point], limits: Limits) -> ProofOnly<Boo
   }
 
   proof_only(identical(one, other) and identical(answers, other_answers))
+}
+
+// Trims don't pile up. Whatever two cams have been through, the same curve and trim make them the
+// same cam, in whichever order they're given.
+pub fn forgets_its_past(
+  take one: Cam,
+  take other: Cam,
+  points: [Point],
+  dwells: [Dwell],
+  limits: Limits,
+  trim: F64,
+) -> ProofOnly<Bool> fails Refusal | TrimRefusal {
+  claim if succeeds { result }
+
+  _ = one.teach_with_dwells(points, dwells, limits)
+  one.set_trim(trim)
+  other.set_trim(trim)
+  _ = other.teach_with_dwells(points, dwells, limits)
+  proof_only(identical(one, other))
 }

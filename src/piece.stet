@@ -7,7 +7,7 @@ import ./proofs/rounding { Bound, mix, near }
 import ./proofs/span { Place }
 import ./proofs/textbook { Cubic, Extent, mix_of_three }
 import ./smooth { is_cubic, is_no_larger, leads_to }
-import ./units { Millimeters }
+import ./units { Millimeters, trim_keeps_order }
 
 // The arm's position in mm, and how it changes with the shaft's angle: its slope in mm/degree, and
 // its bend in mm/degree².
@@ -97,6 +97,13 @@ pub fn Piece.pose_at(self, angle: F64) -> Pose {
   claim if angle == @end.angle { identical(result, @end.pose) and result == @end.pose }
   claim every low: F64, high: F64, trim: Millimeters {
     if @stays_within(low, high, trim) { low <= result.position + trim <= high }
+  } by {
+    prove every control in @position_controls() {
+      (if control <= result.position { control + trim <= result.position + trim })
+        and (if result.position <= control { result.position + trim <= control + trim })
+    } by {
+      trim_keeps_order(control, result.position, trim)
+    }
   }
 
   t = fraction(@start.angle, @end.angle, angle)

@@ -6,7 +6,7 @@ import ./limits { CheckedLimits }
 import ./piece { Piece }
 import ./points { CheckedPoint }
 import ./refusal { Overshoot }
-import ./units { Millimeters, revolution }
+import ./units { Angle, Millimeters, revolution }
 
 // A curve that just touches an end of the travel can seem to pass it, by a rounding error. Between
 // its taught points it may do so by this many millimeters, and the arm is then held at that end.
@@ -51,6 +51,8 @@ fn stays_inside(piece: Piece, limits: CheckedLimits, trim: Millimeters) -> Bool 
 
 // Returns where the arm is for a position on its curve. Adding a trim of 0 would turn -0 into 0.
 pub fn trimmed(position: F64, trim: Millimeters) -> F64 {
+  claim if position.is_finite() { result == position + trim }
+
   if trim == 0.0 { position } else { position + trim }
 }
 
@@ -89,8 +91,27 @@ pub fn check_travel(curve: Curve, points: [CheckedPoint], limits: CheckedLimits,
 
   for index in 0..curve.knots.size {
     if not stays_inside(curve.piece(index), limits, trim) {
+      proof shows_its_overshoot(curve, index, limits, trim)
       fail worst_overshoot(curve, limits, trim)
     }
+  }
+}
+
+// A curve is cut so that, with no trim, a piece only seems to leave the travel if a knot does.
+proof fn shows_its_overshoot(curve: Curve, index: Size, limits: CheckedLimits, trim: Millimeters) {
+  require index < curve.knots.size, is_clear_cut(curve.piece(index), limits)
+  require not stays_inside(curve.piece(index), limits, trim)
+
+  claim not is_inside_travel(curve, limits, trim)
+  claim if trim == 0.0 {
+    curve.knots.any(knot => not is_inside(knot.pose.position + trim, limits))
+  }
+
+  if trim == 0.0 {
+    spec piece = curve.piece(index)
+    prove every control in piece.position_controls() { control + trim == control + 0.0 }
+    prove not stays_inside(piece, limits, 0.0)
+    prove curve.knots.any(knot => not is_inside(knot.pose.position, limits))
   }
 }
 
@@ -124,7 +145,10 @@ pub fn check_positions(points: [CheckedPoint], limits: CheckedLimits, trim: Mill
 pub fn outermost_of(points: [CheckedPoint]) -> [CheckedPoint; 2] {
   require not points.is_empty()
 
-  claim points.has(result[0]) and points.has(result[1])
+  claim every place in result {
+    any point in points { identical(point, place) }
+  }
+
   claim every point in points { result[0].position <= point.position <= result[1].position }
 
   var lowest = points[0], highest = points[0]
@@ -134,6 +158,29 @@ pub fn outermost_of(points: [CheckedPoint]) -> [CheckedPoint; 2] {
   }
 
   [lowest, highest]
+}
+
+pub proof fn stays_near_travel(
+  curve: Curve,
+  limits: CheckedLimits,
+  trim: Millimeters,
+  angle: Angle,
+) {
+  require is_inside_travel(curve, limits, trim)
+
+  spec position = curve.pose_at(angle).position
+
+  claim limits.min_position - 1e-9 <= trimmed(position, trim) <= limits.max_position + 1e-9
+  claim trimmed(position, trim) == position + trim
+
+  prove limits.min_position - 1e-9 <= position + trim <= limits.max_position + 1e-9
+  prove position.is_finite()
+}
+
+// Floats that are equal may still differ, in the sign of a zero.
+pub proof fn equals_are_as_near(held: F64, a: F64, b: F64) {
+  require a == b, (held - a).abs() <= 1e-6
+  claim (held - b).abs() <= 1e-6
 }
 
 // Removes the rounding error that `check_travel` allows.

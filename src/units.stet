@@ -10,6 +10,12 @@ export const max_magnitude = 1e9
 pub type Angle = F64 where 0.0 <= it < revolution
 pub type Millimeters = F64 where -max_magnitude <= it <= max_magnitude
 
+// Rounding can make two trimmed positions equal, but never swaps them.
+pub proof fn trim_keeps_order(a: F64, b: F64, trim: Millimeters) {
+  claim if a <= b { a + trim <= b + trim }
+  claim if b <= a { b + trim <= a + trim }
+}
+
 // Returns the same place on the shaft within one revolution, or none if `degrees` isn't finite.
 pub fn wrap_angle(degrees: F64) -> Angle? {
   // The other claims rely on this function. The prover can't look inside `floor_mod`, so the tests
