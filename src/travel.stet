@@ -110,7 +110,6 @@ proof fn shows_its_overshoot(curve: Curve, index: Size, limits: CheckedLimits, t
   if trim == 0.0 {
     spec piece = curve.piece(index)
     prove every control in piece.position_controls() { control + trim == control + 0.0 }
-    prove not stays_inside(piece, limits, 0.0)
     prove curve.knots.any(knot => not is_inside(knot.pose.position, limits))
   }
 }
