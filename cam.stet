@@ -152,7 +152,12 @@ export fn Cam.teach(edit self, points: [Point], limits: Limits) -> F64 fails Ref
     }
   }
 
-  // It doesn't jolt on the way.
+  // Only taught positions are kept to judge a later trim by.
+  claim if succeeds and @profile is some(profile) {
+    identical(profile.outermost, outermost_of(in_shaft_order(points)))
+  }
+
+  // The arm doesn't jolt on the way.
   claim if succeeds and @profile is some(profile) {
     is_smooth(profile.curve, in_shaft_order(points))
   }
@@ -261,7 +266,12 @@ export fn Cam.teach_with_dwells(edit self, points: [Point], dwells: [Dwell], lim
     every point in points { profile.honors(point, dwells) }
   }
 
-  // It doesn't jolt, at the ends of a dwell or anywhere else.
+  // Only taught positions are kept to judge a later trim by.
+  claim if not dwells.is_empty() and succeeds and @profile is some(profile) {
+    identical(profile.outermost, outermost_of(places_of(points, dwells)))
+  }
+
+  // The arm doesn't jolt, at the ends of a dwell or anywhere else.
   claim if not dwells.is_empty() and succeeds and @profile is some(profile) {
     is_smooth(profile.curve, places_of(points, dwells))
   }
