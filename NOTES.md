@@ -59,3 +59,4 @@ All of these hold with dwells or without, and with any trim.
 - The travel is the arm's own, and doesn't move with the trim. It's the curve plus the trim that has to stay inside. So a curve that only fits because of the trim is accepted, and a trim of 0 is then refused.
 - A trim is judged with the curve in use and that curve's limits, just as if the curve were taught under it. So a taught point or a dwell, plus the trim, gets no allowance for rounding.
 - An overshoot's position includes the trim.
+- On a travel of kilometers, with a trim other than 0, rounding can refuse a curve that comes within 1e-13 of its own size of an end. The overshoot then gives that nearest place, though it's just inside.
