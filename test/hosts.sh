@@ -2,8 +2,17 @@
 # Builds the library for C, and runs its C callers. It runs in the package's folder.
 set -eu
 
+link_with_cam() {
+  cc -O2 -Wall -Wextra -Werror -iquote dist/c "$@" dist/c/libcam.a -pthread -lm
+}
+
 compile() {
-  cc -O2 -Wall -Wextra -Werror -iquote dist/c "hosts/c/$1.c" dist/c/libcam.a -pthread -lm -o "dist/$1"
+  link_with_cam "hosts/c/$1.c" -o "dist/$1"
+}
+
+# Prints one of README.md's blocks of C, counting from 1.
+readme_block() {
+  awk -v wanted="$1" '/^```/ { is_in = $0 == "```c" && ++count == wanted; next } is_in' README.md
 }
 
 stet build --lib c cam.stet -o dist/c
@@ -20,3 +29,14 @@ dist/test_labeler > /dev/null
 compile labeler
 dist/labeler > dist/labeler.txt
 diff hosts/c/labeler.expected dist/labeler.txt
+
+# README.md's first example, as it stands, and with the dwells and their points put in.
+readme_block 1 > dist/example.c
+readme_block 2 > dist/dwells.txt
+sed -e '/cam_Point points/d' -e '/cam_Cam_teach(/r dist/dwells.txt' -e '/cam_Cam_teach(/d' \
+  dist/example.c > dist/example_with_dwells.c
+for example in example example_with_dwells; do
+  link_with_cam "dist/$example.c" -o "dist/$example"
+  "dist/$example"
+done > dist/examples.txt
+diff hosts/c/examples.expected dist/examples.txt
