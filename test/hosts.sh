@@ -40,3 +40,8 @@ for example in example example_with_dwells; do
   "dist/$example"
 done > dist/examples.txt
 diff hosts/c/examples.expected dist/examples.txt
+
+for firmware in hosts/c/labeler.c dist/example.c dist/example_with_dwells.c; do
+  link_with_cam -iquote . -DFIRMWARE="\"$firmware\"" hosts/c/test_shown_speed.c -o dist/test_shown_speed
+  dist/test_shown_speed
+done
