@@ -15,6 +15,7 @@
 10. At every angle, the arm is where the taught curve puts it, plus the trim that the cam reports, apart from rounding.
 11. Trims don't pile up. However often I change the trim or teach the same curve again, the same curve and trim give exactly the same motion.
 12. With a trim of 0, every answer is as it would be if there were no trims.
+13. The sample never shows a recommended speed that's above the one that the library returned, and nor do README.md's examples.
 
 All of these hold with dwells or without, and with any trim.
 

@@ -130,6 +130,13 @@ static void run(Machine *machine, int direction) {
          acceleration);
 }
 
+// Rounds a recommended speed down to a tenth of an rpm, since an operator keys in what's shown.
+static double shown_rpm(double rpm) {
+  double tenths = floor(rpm * 10);
+  if (tenths / 10 > rpm) tenths--;  // Multiplying by 10 can itself round up.
+  return tenths / 10;
+}
+
 static void print_overshoot(cam_Overshoot overshoot) {
   printf("the arm would reach %.1f mm at %.1f degrees\n", overshoot.position, overshoot.angle);
 }
@@ -189,7 +196,7 @@ static void glide(Servo *servo, double to) {
 // stopped, and this brings the arm there before the control loop runs again.
 static void finish_teaching(Machine *machine, const char *bottle, cam_F64OrRefusal answer) {
   if (answer.kind == cam_F64OrRefusal_ok) {
-    printf("%s: accepted, up to %.1f rpm\n", bottle, answer.ok);
+    printf("%s: accepted, up to %.1f rpm\n", bottle, shown_rpm(answer.ok));
     glide(&machine->servo, follow(machine).position);
   } else {
     printf("%s: refused, ", bottle);
