@@ -1001,6 +1001,58 @@ test "a trim may take the arm to the very end of the travel, but not a taught pl
   expect cam.follow(180.0, 80.0) == still_at(120.0)
 }
 
+fn labeler_on(min_position: F64, max_position: F64) -> Limits {
+  Limits { ..labeler(), min_position, max_position }
+}
+
+// These are 3.2 mm inside a travel of 5 to 115, but 8.2 - 3.2 rounds to just under 5.
+const inset_dwells = [dwell(330.0, 30.0, 8.2), dwell(150.0, 210.0, 111.8)]
+
+test "a dwell may be trimmed to the end of the travel, though the sum rounds past it" {
+  untrimmed = dwelling(inset_dwells, [], labeler_on(5.0, 115.0))
+  cam = with_trim(untrimmed, -3.2)
+  expect cam.trim() == -3.2 and cam.max_rpm() == untrimmed.max_rpm()
+  for angle in [330.0, 0.0, 30.0] { expect cam.follow(angle, 80.0) == still_at(5.0) }
+  expect sweep(cam, 0.0, 360.0).all(motion => motion.position >= 5.0)
+  expect position_at(cam, 180.0).is_near(108.6, 1e-12)
+
+  var trimmed_first = with_trim(Cam(), -3.2)
+  _ = trimmed_first.teach_with_dwells([], inset_dwells, labeler_on(5.0, 115.0))
+  expect trimmed_first == cam
+}
+
+test "so may a taught point, but no further" {
+  var cam = taught(points([(0.0, 20.0), (180.0, 119.9)]), labeler_on(0.0, 120.3))
+  cam.set_trim(0.4)
+  expect position_at(cam, 180.0) == 120.3
+  expect sweep(cam, 0.0, 360.0).all(motion => motion.position <= 120.3)
+
+  expect cam.set_trim(0.40000001) fails :overshoot(place) and place.is_at(180.0, 120.30000001)
+  expect cam.trim() == 0.4
+}
+
+test "a dwell gets no more than the allowance for rounding, and none without a trim" {
+  limits = labeler_on(5.0, 115.0)
+  var cam = dwelling(inset_dwells, [], limits)
+  expect cam.set_trim(-3.20000001) fails :overshoot(place) and place.is_at(30.0, 4.99999999)
+  expect cam.trim() == 0.0
+
+  too_low = [dwell(330.0, 30.0, 4.9999999999), inset_dwells[1]]
+  expect cam.teach_with_dwells([], too_low, limits) fails :overshoot(_)
+}
+
+test "dwells that are up to 10 mm inside the travel may be trimmed to either end" {
+  // These are in tenths of a millimeter.
+  (low, high) = each((50.0, 1150.0), (0.0, 1203.0))
+  for room in 1..=100 {
+    (bottom, top) = (low + F64(room), high - F64(room))
+    dwells = [dwell(330.0, 30.0, bottom / 10.0), dwell(150.0, 210.0, top / 10.0)]
+    var cam = dwelling(dwells, [], labeler_on(low / 10.0, high / 10.0))
+    expect cam.set_trim(-F64(room) / 10.0) succeeds
+    expect cam.set_trim(F64(room) / 10.0) succeeds
+  }
+}
+
 test "between taught points, a trim gets the allowance for rounding, and no more" {
   var cam = taught(bulge(0.0), labeler())
   expect cam.set_trim(7.5 + 1.01e-9) fails :overshoot(place) and place.angle.is_near(180.0, 1e-9)
