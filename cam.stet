@@ -197,6 +197,12 @@ export fn Cam.teach(edit self, points: [Point], limits: Limits) -> F64 fails Ref
     is_overshoot_of(overshoot, curve_through(in_shaft_order(points), checked), checked, @pad_trim)
   }
 
+  // With a trim, no part of the curve is refused for what counts as rounding.
+  claim if fails :overshoot(_) and @pad_trim != 0.0 {
+    checked = limits.checked()
+    not is_inside_travel(curve_through(in_shaft_order(points), checked), checked, @pad_trim)
+  }
+
   claim never panics
   claim terminates
 
@@ -318,6 +324,12 @@ export fn Cam.teach_with_dwells(edit self, points: [Point], dwells: [Dwell], lim
       or is_overshoot_of(overshoot, curve_with_dwells(places, checked), checked, @pad_trim)
   }
 
+  // With a trim, no part of the curve is refused for what counts as rounding.
+  claim if not dwells.is_empty() and fails :overshoot(_) and @pad_trim != 0.0 {
+    checked = limits.checked()
+    not is_inside_travel(curve_with_dwells(places_of(points, dwells), checked), checked, @pad_trim)
+  }
+
   claim never panics
   claim terminates
 
@@ -398,6 +410,11 @@ export fn Cam.set_trim(edit self, trim: F64) fails TrimRefusal {
   claim if fails :overshoot(overshoot) and @profile is some(profile) {
     is_point_outside(overshoot, profile.outermost, profile.limits, trim)
       or is_overshoot_of(overshoot, profile.curve, profile.limits, trim)
+  }
+
+  // Only a trim of 0 can be refused for what counts as rounding.
+  claim if fails :overshoot(_) and trim != 0.0 and @profile is some(profile) {
+    not is_inside_travel(profile.curve, profile.limits, trim)
   }
 
   claim never panics

@@ -1166,6 +1166,41 @@ test "a trim gets the same answer before a curve is taught as after it" (
   }
 }
 
+// The test works in whole micrometers, so that its own sums are exact.
+test "any trim that brings a taught place to an end of the travel is accepted, in either order" (
+  seed: Int,
+  has_dwell: Bool,
+) {
+  var rng = random.new(seed)
+
+  // Without dwells, a curve turns around at its points if they're half a revolution apart.
+  (count, turned_by) = (if has_dwell { rng.between(3, 12) } else { 2 }, 360.0 * rng.float())
+  var microns = List.filled_by(count, _ => F64(rng.between(-200_000, 200_000)))
+  if has_dwell { microns[1] = microns[0] }
+  drawn = List.filled_by(count, i => Point {
+    angle: turned_by + 360.0 * F64(i) / F64(count),
+    position: microns[i] / 1000.0,
+  })
+
+  (rising, shift) = (microns.sorted(), F64(rng.between(-20_000, 20_000)))
+  (low, high) = ((rising[0] + shift) / 1000.0, (rising[count - 1] + shift) / 1000.0)
+  (outward, end) = each((-1.0, low), (1.0, high))
+  var cam = with_trim(Cam(), shift / 1000.0)
+  expect teach_drawn(edit cam, drawn, has_dwell, travel(low, high)) is none
+
+  for (excess, fits) in [(0.0, true), (0.99e-9, true), (1.01e-9, false)] {
+    trim = shift / 1000.0 + outward * excess
+    var trimmed_first = with_trim(Cam(), trim)
+    overshoot = overshoot_of_trim(edit cam, trim)
+    expect (overshoot is none) == fits
+    expect teach_drawn(edit trimmed_first, drawn, has_dwell, travel(low, high)) == overshoot
+
+    positions = (knot_angles(cam) + angles_between(drawn, 3)).map(angle => position_at(cam, angle))
+    expect positions.all(position => low <= position <= high)
+    expect positions.any(position => position.is_near(end, 1e-13))
+  }
+}
+
 test "among crowded points, a trim may fill the travel" (seed: Int, has_dwell: Bool) {
   reach = each(100.0, 1e4, 1e6, 4e8)
   (drawn, trim) = (reaching(crowded(seed), reach), reach * each(0.013, -0.7))
