@@ -3,7 +3,7 @@
 - **What should happen when a trim would take the arm outside its travel?** The ticket for the trim doesn't say, and rule 3 forbids going there. So that trim is refused with the angle, and so is a curve that the trim in force would take outside. A dwell at the very end of the travel can't be trimmed outward at all. Holding the arm at the end instead would jolt it, and miss taught points.
 
 ## Rules that must always hold
-1. The arm passes through every point that I taught it, plus the trim.
+1. The arm passes through every point that I taught it, plus the trim. If rounding puts that sum outside the travel, it passes through the end instead.
 2. The arm never jolts on a curve. Its position, speed and acceleration don't jump anywhere, even where one revolution joins the next, forward or backward.
 3. The arm is never sent outside its travel. A curve or a trim that would take it there is refused, and I'm told the angle.
 4. A refused curve or trim changes nothing, so the machine carries on with the previous one.
@@ -16,6 +16,7 @@
 11. Trims don't pile up. However often I change the trim or teach the same curve again, the same curve and trim give exactly the same motion.
 12. With a trim of 0, every answer is as it would be if there were no trims.
 13. The sample never shows a recommended speed that's above the one that the library returned, and nor do README.md's examples.
+14. A trim that brings the arm just to the end of its travel is accepted, and the arm is still never sent outside, by any amount.
 
 All of these hold with dwells or without, and with any trim.
 
@@ -24,7 +25,7 @@ All of these hold with dwells or without, and with any trim.
 - Angles less than a billionth of a degree apart count as one, as 0 and 360 do. Any two that are so close must have equal positions, or the curve is refused.
 - Each curve comes with its own limits, which stay in use with it if a later curve is refused.
 - The offending angle is where the curve goes furthest outside the travel, from 0 up to 360. It comes with the position there.
-- A curve may touch the ends of the travel. Between taught points, an overshoot of up to a billionth of a millimeter counts as rounding, and the arm is held at the end. A taught point gets no such allowance. On a travel of kilometers, rounding can use all of it up.
+- A curve may touch the ends of the travel. Between taught points, an overshoot of up to a billionth of a millimeter counts as rounding, and the arm is held at the end. With a trim of 0, a taught point gets no such allowance. On a travel of kilometers, rounding can use all of it up.
 - Without dwells, two points at the same position don't mean that the arm stands still between them, as they may lie on either side of a peak. The spline swings past such points, so they're usually refused at the very end of the travel. To hold the arm there, teach a dwell.
 - The recommended speed is a billionth below the exact one. Rounding of angles can take off a little more, up to 3e-13 degrees divided by the narrowest gap between points. It's never above 1e9 rpm, which is the speed for an arm that never moves.
 - Positions, limits and shaft speeds beyond ±1e9 are refused, and so are speed and acceleration limits below 1e-9, and any number that isn't finite.
@@ -51,13 +52,14 @@ All of these hold with dwells or without, and with any trim.
 - Dwells that overlap or touch are refused whatever their positions, with both indexes, the lower first. Of several pairs, it may name any.
 - A point inside a dwell, at another position, is a conflict at that point's angle. One at the dwell's position can still conflict with another point, but is otherwise ignored.
 - For the least gap, a dwell's two ends count as taught points, and are neighbors of each other too.
-- A dwell's position gets no allowance for rounding. An overshoot names the point or the end of a dwell that's furthest outside the travel.
+- With a trim of 0, a dwell's position gets no allowance for rounding. An overshoot names the point or the end of a dwell that's furthest outside the travel.
 
 ## Other rules for the trim
 - A new cam's trim is 0. Setting it replaces the one before, and takes over at once. It may be set before any curve is taught, and stays in force when another is.
 - Points and dwells are given without the trim. It's added to the arm's position alone, and has no say in its speed, its acceleration or the recommended speed.
 - A trim that isn't finite, or is beyond ±1e9, is refused as a bad trim, before any overshoot. Until a curve has been accepted, no other is refused.
 - The travel is the arm's own, and doesn't move with the trim. It's the curve plus the trim that has to stay inside. So a curve that only fits because of the trim is accepted, and a trim of 0 is then refused.
-- A trim is judged with the curve in use and that curve's limits, just as if the curve were taught under it. So a taught point or a dwell, plus the trim, gets no allowance for rounding.
+- A trim is judged with the curve in use and that curve's limits, just as if the curve were taught under it.
+- With a trim other than 0, a taught point or a dwell, plus the trim, gets the allowance that the rest of the curve has. Up to a billionth of a millimeter outside counts as rounding, and the arm is held at the end. One that uses all of it can still be refused, if rounding takes the curve beside it further.
 - An overshoot's position includes the trim.
 - On a travel of kilometers, with a trim other than 0, rounding can refuse a curve that comes within 1e-13 of its own size of an end. The overshoot then gives that nearest place, though it's just inside.

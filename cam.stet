@@ -21,8 +21,9 @@ import ./src/smooth { cubics_can_be_cut, cuts_are_cubics, is_smooth, steepness_o
 import ./src/speed { fastest_rpm, keeps_to }
 import ./src/spline
 import ./src/travel {
-  check_positions, check_travel, equals_are_as_near, held_inside, is_clear_cut, is_inside,
-  is_inside_travel, is_overshoot_of, is_point_outside, outermost_of, stays_near_travel, trimmed,
+  check_positions, check_travel, equals_are_as_near, furthest_outside, held_inside, is_clear_cut,
+  is_inside_travel, is_overshoot_of, is_point_outside, is_taught_inside, outermost_of,
+  points_fit_with_curve, stays_near_travel, trimmed,
 }
 import ./src/units { Millimeters, trim_keeps_order, wrap_angle }
 
@@ -39,7 +40,7 @@ export const heap_per_dwell = 2200
 // The curve that the arm follows, once one has been accepted, and the trim that's added to it.
 pub type Cam { profile: Profile? = none, pad_trim: Millimeters = 0.0 }
   claim if @profile is some(profile) { profile.fits(@pad_trim) }
-  // Every taught position, plus the trim, is inside the travel with no allowance for rounding.
+  // Every taught position, plus the trim, is inside the travel. With a trim of 0, that's exact.
   claim if @profile is some(profile) { profile.has_span_inside(@pad_trim) }
 
 // A curve, the limits that it was accepted for, and how fast it can run within them. Nothing here
@@ -48,7 +49,7 @@ type Profile {
   curve: Curve,
   limits: CheckedLimits,
   max_rpm: Rpm,
-  // The lowest and highest of the taught places, which get no allowance for rounding.
+  // The lowest and highest of the taught places, which a later trim is judged by.
   outermost: [CheckedPoint; 2],
   has_dwells: Bool,
 }
@@ -59,13 +60,16 @@ type Profile {
 // Returns true if the arm stays inside its travel with this trim.
 spec fn Profile.fits(self, trim: Millimeters) -> Bool {
   is_inside_travel(@curve, @limits, trim)
-    and every place in @outermost { is_inside(place.position + trim, @limits) }
+    and every place in @outermost { is_taught_inside(place.position, @limits, trim) }
 }
 
 // Fails as teaching this curve under the trim would.
 fn Profile.check_trim(self, trim: Millimeters) fails Overshoot {
   if @has_dwells { check_positions(@outermost, @limits, trim) }
-  check_travel(@curve, @outermost, @limits, trim)
+  check_travel(@curve, @outermost, @limits, trim) catch knot {
+    if @has_dwells and furthest_outside(@outermost, @limits, trim) is some(place) { fail place }
+    fail knot
+  }
 }
 
 spec fn Profile.spans(self, position: F64) -> Bool {
@@ -74,7 +78,7 @@ spec fn Profile.spans(self, position: F64) -> Bool {
 
 spec fn Profile.has_span_inside(self, trim: Millimeters) -> Bool {
   every position: Millimeters {
-    if @spans(position) { is_inside(position + trim, @limits) }
+    if @spans(position) { is_taught_inside(position, @limits, trim) }
   }
 }
 
@@ -84,7 +88,7 @@ proof fn outermost_suffice(profile: Profile, trim: Millimeters) {
   claim profile.has_span_inside(trim)
 
   prove every position: Millimeters {
-    if profile.spans(position) { is_inside(position + trim, profile.limits) }
+    if profile.spans(position) { is_taught_inside(position, profile.limits, trim) }
   } by {
     trim_keeps_order(profile.outermost[0].position, position, trim)
     trim_keeps_order(profile.outermost[1].position, position, trim)
@@ -213,6 +217,7 @@ export fn Cam.teach(edit self, points: [Point], limits: Limits) -> F64 fails Ref
   proof taught_points_are_apart(points, ordered, least_gap)
 
   curve = curve_through(ordered, checked_limits)
+  proof points_fit_with_curve(curve, ordered, checked_limits, @pad_trim)
   check_travel(curve, ordered, checked_limits, @pad_trim) catch place { fail :overshoot(place) }
 
   max_rpm = fastest_rpm(curve, checked_limits)
@@ -327,7 +332,9 @@ export fn Cam.teach_with_dwells(edit self, points: [Point], dwells: [Dwell], lim
   // With a trim, no part of the curve is refused for what counts as rounding.
   claim if not dwells.is_empty() and fails :overshoot(_) and @pad_trim != 0.0 {
     checked = limits.checked()
-    not is_inside_travel(curve_with_dwells(places_of(points, dwells), checked), checked, @pad_trim)
+    if curve_with_dwells(places_of(points, dwells), checked) returns curve {
+      not is_inside_travel(curve, checked, @pad_trim)
+    }
   }
 
   claim never panics
@@ -339,10 +346,19 @@ export fn Cam.teach_with_dwells(edit self, points: [Point], dwells: [Dwell], lim
   least_gap = limits.checked_least_gap()
   places = places_of(points, dwells)
   check_gaps(places, least_gap)
+  proof points_fit_with_curve(
+    curve_with_dwells(places, checked_limits),
+    places,
+    checked_limits,
+    @pad_trim,
+  )
   check_positions(places, checked_limits, @pad_trim) catch place { fail :overshoot(place) }
 
   curve = curve_with_dwells(places, checked_limits)
-  check_travel(curve, places, checked_limits, @pad_trim) catch place { fail :overshoot(place) }
+  check_travel(curve, places, checked_limits, @pad_trim) catch knot {
+    // A place that uses up the allowance leaves none for the rounding of the curve beside it.
+    fail :overshoot(furthest_outside(places, checked_limits, @pad_trim) else knot)
+  }
 
   max_rpm = fastest_rpm(curve, checked_limits)
   outermost = outermost_of(places)
@@ -424,6 +440,7 @@ export fn Cam.set_trim(edit self, trim: F64) fails TrimRefusal {
 
   checked_trim = Millimeters.of(trim) else fail :bad_trim
   if @profile is some(profile) {
+    proof points_fit_with_curve(profile.curve, profile.outermost, profile.limits, checked_trim)
     profile.check_trim(checked_trim) catch place { fail :overshoot(place) }
     proof outermost_suffice(profile, checked_trim)
   }

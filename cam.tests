@@ -989,16 +989,19 @@ test "so is a curve that the trim would take outside" {
   expect cam == wine_with(10.0)
 }
 
-test "a trim may take the arm to the very end of the travel, but not a taught place past it" {
+test "a trim may take the arm to the very end of the travel, but not past the allowance for rounding" {
   expect position_at(wine_with(15.0), 180.0) == 120.0 and position_at(wine_with(-10.0), 0.0) == 0.0
-  expect wine_with(15.0 + 1e-12) fails TrimRefusal.overshoot(_)
-  expect wine_with(-10.0 - 1e-12) fails TrimRefusal.overshoot(_)
+  expect wine_with(15.0 + 1.01e-9) fails TrimRefusal.overshoot(_)
+  expect wine_with(-10.0 - 1.01e-9) fails TrimRefusal.overshoot(_)
 
   var cam = dwelling([home, press])
-  expect cam.set_trim(-5e-324) fails :overshoot(low) and low.angle == 30.0
-  expect cam.set_trim(20.0 + 1e-12) fails :overshoot(high) and high.angle == 150.0
+  expect cam.set_trim(-just_beyond(1e-9)) fails :overshoot(low) and low.angle == 30.0
+  expect cam.set_trim(20.0 + 1.01e-9) fails :overshoot(high) and high.angle == 150.0
   cam.set_trim(20.0)
   expect cam.follow(180.0, 80.0) == still_at(120.0)
+
+  cam.set_trim(each(-5e-324, -1e-9))
+  expect cam.follow(0.0, 80.0) == still_at(0.0)
 }
 
 fn labeler_on(min_position: F64, max_position: F64) -> Limits {
@@ -1199,6 +1202,32 @@ test "any trim that brings a taught place to an end of the travel is accepted, i
     expect positions.all(position => low <= position <= high)
     expect positions.any(position => position.is_near(end, 1e-13))
   }
+}
+
+test "a taught place that needs the allowance can't go back to a trim of 0" (has_dwell: Bool) {
+  var cam = with_trim(Cam(), 1e-12)
+  too_low = points([(0.0, -1e-10), (180.0, 90.0)])
+  expect teach_drawn(edit cam, too_low, has_dwell, labeler()) is none
+  expect cam.set_trim(each(0.0, -0.0)) fails :overshoot(place) and place.position == -1e-10
+  expect cam.trim() == 1e-12 and position_at(cam, 0.0) == 0.0
+}
+
+test "with dwells, an overshoot at the very edge of the allowance still names a taught place" {
+  var refused = 0
+  for seed in 0..200 {
+    drawn = scaled(scatter(seed, 12, 0.5), 100.0)
+      .map(point => Point { ..point, position: max(point.position, 0.0) })
+    var after = Cam(), before = with_trim(Cam(), -1e-9)
+    expect teach_drawn(edit after, drawn, true, labeler(0.0)) is none
+
+    overshoot = overshoot_of_trim(edit after, -1e-9)
+    expect teach_drawn(edit before, drawn, true, labeler(0.0)) == overshoot
+    place = overshoot else continue
+    expect place.position == -1e-9 and drawn.any(point => point.angle == place.angle)
+    refused += 1
+  }
+
+  expect refused > 0
 }
 
 test "among crowded points, a trim may fill the travel" (seed: Int, has_dwell: Bool) {

@@ -6,10 +6,10 @@ import ./limits { CheckedLimits }
 import ./piece { Piece }
 import ./points { CheckedPoint }
 import ./refusal { Overshoot }
-import ./units { Angle, Millimeters, revolution }
+import ./units { Angle, Millimeters, revolution, trim_keeps_order }
 
-// A curve that just touches an end of the travel can seem to pass it, by a rounding error. Between
-// its taught points it may do so by this many millimeters, and the arm is then held at that end.
+// A curve that just touches an end of the travel can seem to pass it, by a rounding error. It may
+// do so by this many millimeters, and the arm is then held at that end.
 const rounding_allowance = 1e-9
 
 pub spec fn is_inside_travel(curve: Curve, limits: CheckedLimits, trim: Millimeters) -> Bool {
@@ -39,6 +39,20 @@ pub fn is_clear_cut(piece: Piece, limits: CheckedLimits) -> Bool {
 
 pub spec fn is_inside(position: F64, limits: CheckedLimits) -> Bool {
   limits.min_position <= position <= limits.max_position
+}
+
+pub spec fn is_taught_inside(position: F64, limits: CheckedLimits, trim: Millimeters) -> Bool {
+  limits.min_position - 1e-9 <= position + trim <= limits.max_position + 1e-9
+    and (trim != 0.0 or is_inside(position + trim, limits))
+}
+
+// A taught position is exact until a trim is added to it, so only then does it get the allowance.
+fn are_inside(points: [CheckedPoint], limits: CheckedLimits, trim: Millimeters) -> Bool {
+  claim result == every point in points { is_taught_inside(point.position, limits, trim) }
+
+  allowance = if trim == 0.0 { 0.0 } else { rounding_allowance }
+  (low, high) = (limits.min_position - allowance, limits.max_position + allowance)
+  points.all(point => low <= point.position + trim <= high)
 }
 
 fn stays_inside(piece: Piece, limits: CheckedLimits, trim: Millimeters) -> Bool {
@@ -83,11 +97,9 @@ pub fn check_travel(curve: Curve, points: [CheckedPoint], limits: CheckedLimits,
   claim if fails Overshoot(overshoot) { is_overshoot_of(overshoot, curve, limits, trim) }
   claim succeeds
     == (is_inside_travel(curve, limits, trim)
-      and every point in points { is_inside(point.position + trim, limits) })
+      and every point in points { is_taught_inside(point.position, limits, trim) })
 
-  if points.any(point => not limits.min_position <= point.position + trim <= limits.max_position) {
-    fail worst_overshoot(curve, limits, trim)
-  }
+  if not are_inside(points, limits, trim) { fail worst_overshoot(curve, limits, trim) }
 
   for index in 0..curve.knots.size {
     if not stays_inside(curve.piece(index), limits, trim) {
@@ -126,17 +138,33 @@ pub spec fn is_point_outside(
     )
 }
 
-// Fails with the point that's furthest outside the travel, if any is. On a curve that never swings
-// past its points, that's the overshoot, though rounding can put a knot beside it just as far out.
+// Returns the point that's furthest outside the travel, if any is outside at all. On a curve that
+// never swings past its points, that's the overshoot to name, though rounding can put a knot beside
+// it just as far out.
+pub fn furthest_outside(
+  points: [CheckedPoint],
+  limits: CheckedLimits,
+  trim: Millimeters,
+) -> Overshoot? {
+  claim (result is none) == every point in points { is_inside(point.position + trim, limits) }
+  claim if result is some(overshoot) { is_point_outside(overshoot, points, limits, trim) }
+
+  worst = try points.max_by(point => distance_outside(point.position + trim, limits))
+  if distance_outside(worst.position + trim, limits) > 0.0 {
+    return Overshoot { angle: worst.angle, position: trimmed(worst.position, trim) }
+  }
+
+  none
+}
+
+// Fails with the furthest point if any is outside the travel, by more than its allowance.
 pub fn check_positions(points: [CheckedPoint], limits: CheckedLimits, trim: Millimeters)
     fails Overshoot {
-  claim succeeds == every point in points { is_inside(point.position + trim, limits) }
+  claim succeeds == every point in points { is_taught_inside(point.position, limits, trim) }
   claim if fails Overshoot(overshoot) { is_point_outside(overshoot, points, limits, trim) }
 
-  worst = points.max_by(point => distance_outside(point.position + trim, limits)) else return
-  if distance_outside(worst.position + trim, limits) > 0.0 {
-    fail Overshoot { angle: worst.angle, position: trimmed(worst.position, trim) }
-  }
+  furthest = furthest_outside(points, limits, trim) else return
+  if not are_inside(points, limits, trim) { fail furthest }
 }
 
 // Returns the lowest and the highest of the points. Any trim that keeps those inside the travel
@@ -174,6 +202,26 @@ pub proof fn stays_near_travel(
 
   prove limits.min_position - 1e-9 <= position + trim <= limits.max_position + 1e-9
   prove position.is_finite()
+}
+
+// With a trim, the taught points need no more room than the curve that they're on.
+pub proof fn points_fit_with_curve(
+  curve: Curve,
+  points: [CheckedPoint],
+  limits: CheckedLimits,
+  trim: Millimeters,
+) {
+  require every point in points { curve.has_knot_at(point.angle, point.position) }
+
+  claim if trim != 0.0 and is_inside_travel(curve, limits, trim) {
+    every point in points { is_taught_inside(point.position, limits, trim) }
+  } by {
+    prove every point in points { is_taught_inside(point.position, limits, trim) } by {
+      prove curve.pose_at(point.angle).position == point.position
+      stays_near_travel(curve, limits, trim, point.angle)
+      trim_keeps_order(curve.pose_at(point.angle).position, point.position, trim)
+    }
+  }
 }
 
 // Floats that are equal may still differ, in the sign of a zero.

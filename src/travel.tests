@@ -34,9 +34,13 @@ fn point_outside_with(trim: Millimeters) -> Overshoot? {
   none
 }
 
-test "a taught point plus the trim gets no allowance for rounding" {
-  expect overshoot_with(-1e-12) == Overshoot { angle: 0.0, position: -1e-12 }
-  expect point_outside_with(-1e-12) == Overshoot { angle: 0.0, position: -1e-12 }
+test "a taught point plus the trim gets the allowance for rounding, and no more" {
+  expect overshoot_with(each(-1e-12, -1e-9)) is none
+  expect point_outside_with(each(-1e-12, -1e-9)) is none
+
+  beyond = (-1e-9).nextafter(-1.0)
+  expect overshoot_with(beyond) == Overshoot { angle: 0.0, position: beyond }
+  expect point_outside_with(beyond) == Overshoot { angle: 0.0, position: beyond }
   expect point_outside_with(30.0) is none
   expect point_outside_with(30.5) == Overshoot { angle: 120.0, position: 120.5 }
 }

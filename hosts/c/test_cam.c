@@ -166,6 +166,7 @@ static void test_a_million_points(cam_Cam *cam) {
 
   EXPECT(is_near(refusal_of_trim(cam, 5.5).overshoot.position, 90.5) && set_trim(cam, 5));
   for (int i = 0; i < COUNT; i++) EXPECT(follow(cam, points[i].angle, 1).position == points[i].position + 5);
+  EXPECT(set_trim(cam, 5 + 1e-10) && follow(cam, 90, 1).position == 90);
 
   // Only the last gap of the revolution is short, once the point before 0 has moved toward it.
   cam_Limits limits = arm;
@@ -227,6 +228,7 @@ static void test_a_million_dwells(cam_Cam *cam) {
   }
 
   EXPECT(refusal_of_trim(cam, 0.5).overshoot.position == 90.5 && set_trim(cam, 0));
+  EXPECT(set_trim(cam, 1e-10) && is_still_at(follow(cam, dwells[1].start_angle, 1), 90));
   free(dwells);
   free(points);
 }
