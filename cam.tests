@@ -551,6 +551,14 @@ test "a dense table is accepted if its step is the least gap" {
   expect are_at(too_close_in(dense, labeler(0.11)), 0.0, 0.1)
 }
 
+test "a table that was kept in single precision needs a least gap a little under its step" {
+  doubles = List.filled_by(180, i => Point { angle: 0.1 + 2.0 * F64(i), position: 50.0 })
+  singles = doubles.map(point => Point { ..point, angle: F64(F32(point.angle)) })
+  expect refusal_of(doubles) is none
+  expect are_at(too_close_in(singles), singles[0].angle, singles[1].angle)
+  expect refusal_of(singles, labeler(1.999)) is none
+}
+
 test "a list that the least gap lets through gets the same answer as with none" (seed: Int) {
   least_gap = each(1e-9, 0.1, 2.0, 30.0)
   spaced = reaching(scatter(seed, 10, least_gap), 100.0)
@@ -624,6 +632,18 @@ test "the arm flows through the points between dwells" {
   from_home = dwelling([home], arch)
   expect recommended(from_home) >= 80.0
   for (angle, position) in arch { expect from_home.follow(angle, 80.0).position == position }
+}
+
+test "teaching more points can slow the line, by as much as README.md says" {
+  plain = dwelling([home, press])
+  added = List.filled_by(24, i => (15.0 * F64(i), position_at(plain, 15.0 * F64(i))))
+  expect recommended(plain).round() == 96.0
+  expect recommended(dwelling([home, press], added)).round() == 69.0
+
+  sparse = taught(wine, labeler())
+  readings = List.filled_by(180, i => (2.0 * F64(i), position_at(sparse, 2.0 * F64(i)).round_to(1)))
+  expect recommended(sparse).round() == 150.0
+  expect recommended(taught(points(readings), labeler())).round() == 63.0
 }
 
 test "a slow approach or a slow start doesn't go past the dwell" {
@@ -1068,6 +1088,17 @@ test "a curve that only fits because of the trim is accepted, and then needs one
   _ = cam.teach_with_dwells([], [dwell(330.0, 30.0, 5.0), dwell(150.0, 210.0, 121.0)], labeler())
   expect cam.set_trim(0.0) fails :overshoot(place) and place.is_at(150.0, 121.0)
   expect cam.follow(180.0, 80.0) == still_at(119.0)
+}
+
+test "if the last bottle blocks the next one's trim, a new cam takes both" {
+  next_bottle = [dwell(330.0, 30.0, 5.0), dwell(150.0, 210.0, 120.5)]
+  var cam = dwelling([home, press])
+  expect cam.set_trim(-1.0) fails :overshoot(_)
+  expect cam.teach_with_dwells([], next_bottle, labeler()) fails :overshoot(_)
+
+  var second = with_trim(Cam(), -1.0)
+  _ = second.teach_with_dwells([], next_bottle, labeler())
+  expect position_at(second, 0.0) == 4.0 and position_at(second, 180.0) == 119.5
 }
 
 test "a trim is judged by the travel of the curve in use, and not that of one that was refused" {
