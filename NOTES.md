@@ -1,6 +1,6 @@
 # Notes
 ## Open questions
-- **What should happen when a trim would take the arm outside its travel?** The ticket for the trim doesn't say, and rule 3 forbids going there. So that trim is refused with the angle, and so is a curve that the trim in force would take outside. A dwell at the very end of the travel can't be trimmed outward at all. Holding the arm at the end instead would jolt it, and miss taught points.
+None.
 
 ## Rules that must always hold
 1. The arm passes through every point that I taught it, plus the trim. If rounding puts that sum outside the travel, it passes through the end instead.
