@@ -1274,3 +1274,61 @@ test "among crowded points, a trim may fill the travel" (seed: Int, has_dwell: B
   expect teach_drawn(edit cam, drawn, has_dwell, limits) is none
   expect cam.set_trim(trim + each(1.0, -1.0) * (2.0 * room + 2e-9)) fails :overshoot(_)
 }
+
+test "without dwells, an overshoot names the curve's peak, though taught points are outside too" {
+  var after = taught(bulge(0.0), labeler()), before = with_trim(Cam(), 31.0)
+  overshoot = overshoot_of_trim(edit after, 31.0) else panic("it's refused")
+  expect overshoot.is_at(180.0, 143.5)
+  expect before.teach(bulge(0.0), labeler()) fails :overshoot(place) and place == overshoot
+}
+
+test "with dwells, an overshoot names the first on the shaft of the places that are furthest out" {
+  (trim, angle, position) = each((11.0, 90.0, 121.0), (-11.0, 30.0, -1.0))
+  dwells = [dwell(330.0, 30.0, 10.0), dwell(150.0, 210.0, 60.0)]
+  peaks = [(270.0, 110.0), (90.0, 110.0)]
+  var after = dwelling(dwells, peaks), before = with_trim(Cam(), trim)
+  expect overshoot_of_trim(edit after, trim) == Overshoot { angle, position }
+  expect before.teach_with_dwells(points(peaks), dwells, labeler()) fails :overshoot(place)
+    and place == Overshoot { angle, position }
+  expect before.trim() == trim and before.max_rpm() is none
+}
+
+test "a missing curve is reported before a bad angle, and that before a bad shaft speed" {
+  expect Cam().follow(F64.nan(), F64.nan()) fails :not_taught
+  expect taught(wine, labeler()).follow(F64.nan(), F64.nan()) fails :bad_angle
+}
+
+test "the arm is exactly still while the shaft is" {
+  motion = taught(wine, labeler()).follow(90.0, 0.0)
+  expect motion.position.is_near(57.5, 1e-9) and motion.speed == 0.0 and motion.acceleration == 0.0
+}
+
+test "the same points with other limits keep their motion, and get those limits' speed and travel" {
+  var cam = taught(wine, labeler())
+  _ = cam.teach(wine, Limits { ..labeler_on(0.0, 106.0), max_speed: 450.0 })
+  expect 74.999999 < recommended(cam) < 75.0
+
+  motion = cam.follow(90.0, 100.0)
+  expect motion.position.is_near(57.5, 1e-9) and motion.speed.is_near(600.0, 1e-9)
+  expect cam.set_trim(2.0) fails :overshoot(place) and place.is_at(180.0, 107.0)
+  expect cam.set_trim(1.0) succeeds
+}
+
+test "dwells may be taught and trimmed on a travel that's below zero" {
+  var cam = dwelling([home, dwell(150.0, 210.0, -100.0)], [], labeler_on(-120.0, 0.0))
+  expect 95.999999 < recommended(cam) < 96.0
+
+  direction = each(1.0, -1.0)
+  motion = cam.follow(90.0, 80.0 * direction)
+  expect motion.position.is_near(-50.0, 1e-9) and motion.speed.is_near(-750.0 * direction, 1e-9)
+
+  cam.set_trim(-20.0)
+  expect cam.follow(180.0, 80.0) == still_at(-120.0)
+}
+
+test "a dwell may take up nearly all of a revolution, with a point at 0 in what's left" {
+  cam = dwelling([dwell(10.0, 350.0, 20.0)], [(0.0, 21.0)])
+  for angle in [10.0, 180.0, 350.0] { expect cam.follow(angle, 10.0) == still_at(20.0) }
+  expect cam.follow(0.0, 10.0).position == 21.0 and cam.follow(0.0, 10.0).speed == 0.0
+  expect sweep(cam, 350.0, 370.0).all(motion => 20.0 - 1e-13 <= motion.position <= 21.0 + 1e-13)
+}

@@ -26,16 +26,21 @@ dist/test_heap
 compile test_labeler
 dist/test_labeler > /dev/null
 
-compile labeler
-dist/labeler > dist/labeler.txt
-diff hosts/c/labeler.expected dist/labeler.txt
+for program in labeler test_reasons; do
+  compile "$program"
+  "dist/$program" > "dist/$program.txt"
+  diff "hosts/c/$program.expected" "dist/$program.txt"
+done
 
-# README.md's first example, as it stands, and with the dwells and their points put in.
+# README.md's first example: as it stands, with the dwells and their points put in, and with the
+# trim put in after the teaching.
 readme_block 1 > dist/example.c
 readme_block 2 > dist/dwells.txt
+readme_block 3 > dist/trim.txt
 sed -e '/cam_Point points/d' -e '/cam_Cam_teach(/r dist/dwells.txt' -e '/cam_Cam_teach(/d' \
   dist/example.c > dist/example_with_dwells.c
-for example in example example_with_dwells; do
+sed -e '/Call this on each tick/r dist/trim.txt' dist/example.c > dist/example_with_trim.c
+for example in example example_with_dwells example_with_trim; do
   link_with_cam "dist/$example.c" -o "dist/$example"
   "dist/$example"
 done > dist/examples.txt
