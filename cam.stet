@@ -21,9 +21,10 @@ import ./src/smooth { cubics_can_be_cut, cuts_are_cubics, is_smooth, steepness_o
 import ./src/speed { fastest_rpm, keeps_to }
 import ./src/spline
 import ./src/travel {
-  check_positions, check_travel, equals_are_as_near, furthest_outside, held_inside, is_clear_cut,
-  is_inside_travel, is_overshoot_of, is_point_outside, is_taught_inside, outermost_of,
-  points_fit_with_curve, stays_near_travel, trimmed,
+  check_positions, check_travel, equals_are_as_near, furthest_place_outside, held_inside,
+  is_clear_cut, is_trimmed_curve_within_allowance, is_overshoot_of, is_point_outside,
+  is_trimmed_place_within_allowance, outermost_of, points_fit_with_curve, stays_near_travel,
+  trimmed,
 }
 import ./src/units { Millimeters, trim_keeps_order, wrap_angle }
 
@@ -59,15 +60,19 @@ type Profile {
 
 // Returns true if the arm stays inside its travel with this trim.
 spec fn Profile.fits(self, trim: Millimeters) -> Bool {
-  is_inside_travel(@curve, @limits, trim)
-    and every place in @outermost { is_taught_inside(place.position, @limits, trim) }
+  is_trimmed_curve_within_allowance(@curve, @limits, trim) and every place in @outermost {
+    is_trimmed_place_within_allowance(place.position, @limits, trim)
+  }
 }
 
 // Fails as teaching this curve under the trim would.
 fn Profile.check_trim(self, trim: Millimeters) fails Overshoot {
   if @has_dwells { check_positions(@outermost, @limits, trim) }
   check_travel(@curve, @outermost, @limits, trim) catch knot {
-    if @has_dwells and furthest_outside(@outermost, @limits, trim) is some(place) { fail place }
+    if @has_dwells and furthest_place_outside(@outermost, @limits, trim) is some(place) {
+      fail place
+    }
+
     fail knot
   }
 }
@@ -78,7 +83,7 @@ spec fn Profile.spans(self, position: F64) -> Bool {
 
 spec fn Profile.has_span_inside(self, trim: Millimeters) -> Bool {
   every position: Millimeters {
-    if @spans(position) { is_taught_inside(position, @limits, trim) }
+    if @spans(position) { is_trimmed_place_within_allowance(position, @limits, trim) }
   }
 }
 
@@ -88,7 +93,9 @@ proof fn outermost_suffice(profile: Profile, trim: Millimeters) {
   claim profile.has_span_inside(trim)
 
   prove every position: Millimeters {
-    if profile.spans(position) { is_taught_inside(position, profile.limits, trim) }
+    if profile.spans(position) {
+      is_trimmed_place_within_allowance(position, profile.limits, trim)
+    }
   } by {
     trim_keeps_order(profile.outermost[0].position, position, trim)
     trim_keeps_order(profile.outermost[1].position, position, trim)
@@ -204,7 +211,11 @@ export fn Cam.teach(edit self, points: [Point], limits: Limits) -> F64 fails Ref
   // With a trim, no part of the curve is refused for what counts as rounding.
   claim if fails :overshoot(_) and @pad_trim != 0.0 {
     checked = limits.checked()
-    not is_inside_travel(curve_through(in_shaft_order(points), checked), checked, @pad_trim)
+    not is_trimmed_curve_within_allowance(
+      curve_through(in_shaft_order(points), checked),
+      checked,
+      @pad_trim,
+    )
   }
 
   claim never panics
@@ -333,7 +344,7 @@ export fn Cam.teach_with_dwells(edit self, points: [Point], dwells: [Dwell], lim
   claim if not dwells.is_empty() and fails :overshoot(_) and @pad_trim != 0.0 {
     checked = limits.checked()
     if curve_with_dwells(places_of(points, dwells), checked) returns curve {
-      not is_inside_travel(curve, checked, @pad_trim)
+      not is_trimmed_curve_within_allowance(curve, checked, @pad_trim)
     }
   }
 
@@ -357,7 +368,7 @@ export fn Cam.teach_with_dwells(edit self, points: [Point], dwells: [Dwell], lim
   curve = curve_with_dwells(places, checked_limits)
   check_travel(curve, places, checked_limits, @pad_trim) catch knot {
     // A place that uses up the allowance leaves none for the rounding of the curve beside it.
-    fail :overshoot(furthest_outside(places, checked_limits, @pad_trim) else knot)
+    fail :overshoot(furthest_place_outside(places, checked_limits, @pad_trim) else knot)
   }
 
   max_rpm = fastest_rpm(curve, checked_limits)
@@ -430,7 +441,7 @@ export fn Cam.set_trim(edit self, trim: F64) fails TrimRefusal {
 
   // Only a trim of 0 can be refused for what counts as rounding.
   claim if fails :overshoot(_) and trim != 0.0 and @profile is some(profile) {
-    not is_inside_travel(profile.curve, profile.limits, trim)
+    not is_trimmed_curve_within_allowance(profile.curve, profile.limits, trim)
   }
 
   claim never panics
