@@ -3,7 +3,7 @@
 
 must not panic
 
-import ./src/curve { Curve }
+import ./src/curve { Curve, Shape }
 import ./src/dwells {
   Dwell, are_places_of, has_overlap, is_contradicted, is_first_bad, overlap, places_of,
 }
@@ -21,8 +21,8 @@ import ./src/smooth { cubics_can_be_cut, cuts_are_cubics, is_smooth, steepness_o
 import ./src/speed { fastest_rpm, keeps_to }
 import ./src/spline
 import ./src/travel {
-  check_positions, check_travel, equals_are_as_near, furthest_place_outside, held_inside,
-  is_clear_cut, is_trimmed_curve_within_allowance, is_overshoot_of, is_point_outside,
+  check_travel, equals_are_as_near, foreseen_overshoot, held_inside, is_clear_cut,
+  is_trimmed_curve_within_allowance, is_overshoot_of, is_point_outside,
   is_trimmed_place_within_allowance, outermost_of, points_fit_with_curve, stays_near_travel,
   trimmed,
 }
@@ -48,11 +48,11 @@ pub type Cam { profile: Profile? = none, pad_trim: Millimeters = 0.0 }
 // includes the trim or depends on it, so trims can't pile up.
 type Profile {
   curve: Curve,
+  shape: Shape,
   limits: CheckedLimits,
   max_rpm: Rpm,
   // The lowest and highest of the taught places, which a later trim is judged by.
   outermost: [CheckedPoint; 2],
-  has_dwells: Bool,
 }
   claim @max_rpm == fastest_rpm(@curve, @limits)
   claim every place in @outermost { @curve.has_knot_at(place.angle, place.position) }
@@ -62,18 +62,6 @@ type Profile {
 spec fn Profile.fits(self, trim: Millimeters) -> Bool {
   is_trimmed_curve_within_allowance(@curve, @limits, trim) and every place in @outermost {
     is_trimmed_place_within_allowance(place.position, @limits, trim)
-  }
-}
-
-// Fails as teaching this curve under the trim would.
-fn Profile.check_trim(self, trim: Millimeters) fails Overshoot {
-  if @has_dwells { check_positions(@outermost, @limits, trim) }
-  check_travel(@curve, @outermost, @limits, trim) catch knot {
-    if @has_dwells and furthest_place_outside(@outermost, @limits, trim) is some(place) {
-      fail place
-    }
-
-    fail knot
   }
 }
 
@@ -228,12 +216,13 @@ export fn Cam.teach(edit self, points: [Point], limits: Limits) -> F64 fails Ref
   proof taught_points_are_apart(points, ordered, least_gap)
 
   curve = curve_through(ordered, checked_limits)
-  proof points_fit_with_curve(curve, ordered, checked_limits, @pad_trim)
-  check_travel(curve, ordered, checked_limits, @pad_trim) catch place { fail :overshoot(place) }
+  check_travel(curve, :spline, ordered, checked_limits, @pad_trim) catch place {
+    fail :overshoot(place)
+  }
 
   max_rpm = fastest_rpm(curve, checked_limits)
   outermost = outermost_of(ordered)
-  accepted = Profile { curve, limits: checked_limits, max_rpm, outermost, has_dwells: false }
+  accepted = Profile { curve, shape: :spline, limits: checked_limits, max_rpm, outermost }
   proof outermost_suffice(accepted, @pad_trim)
   @profile = accepted
   max_rpm
@@ -363,17 +352,18 @@ export fn Cam.teach_with_dwells(edit self, points: [Point], dwells: [Dwell], lim
     checked_limits,
     @pad_trim,
   )
-  check_positions(places, checked_limits, @pad_trim) catch place { fail :overshoot(place) }
+  if foreseen_overshoot(:monotone, places, checked_limits, @pad_trim) is some(place) {
+    fail :overshoot(place)
+  }
 
   curve = curve_with_dwells(places, checked_limits)
-  check_travel(curve, places, checked_limits, @pad_trim) catch knot {
-    // A place that uses up the allowance leaves none for the rounding of the curve beside it.
-    fail :overshoot(furthest_place_outside(places, checked_limits, @pad_trim) else knot)
+  check_travel(curve, :monotone, places, checked_limits, @pad_trim) catch place {
+    fail :overshoot(place)
   }
 
   max_rpm = fastest_rpm(curve, checked_limits)
   outermost = outermost_of(places)
-  accepted = Profile { curve, limits: checked_limits, max_rpm, outermost, has_dwells: true }
+  accepted = Profile { curve, shape: :monotone, limits: checked_limits, max_rpm, outermost }
   proof outermost_suffice(accepted, @pad_trim)
   proof places_suffice(accepted, places, points, dwells)
   @profile = accepted
@@ -451,8 +441,12 @@ export fn Cam.set_trim(edit self, trim: F64) fails TrimRefusal {
 
   checked_trim = Millimeters.of(trim) else fail :bad_trim
   if @profile is some(profile) {
-    proof points_fit_with_curve(profile.curve, profile.outermost, profile.limits, checked_trim)
-    profile.check_trim(checked_trim) catch place { fail :overshoot(place) }
+    check_travel(
+      profile.curve, profile.shape, profile.outermost, profile.limits, checked_trim,
+    ) catch place {
+      fail :overshoot(place)
+    }
+
     proof outermost_suffice(profile, checked_trim)
   }
 

@@ -10,6 +10,14 @@ pub data Curve { knots: List<Knot> }
     and (every i in 1..knots.size { knots[i - 1].angle < knots[i].angle })
     and knots[knots.size - 1].angle < knots[0].angle + revolution
 
+// How a curve gets from each taught place to the next.
+pub type Shape =
+  // It may swing past them. This is for a list without dwells.
+  | spline
+  // It moves one way only, so its lowest and highest positions were taught. This is for a list with
+  // dwells.
+  | monotone
+
 // Returns the piece that starts at a knot. The last piece ends at the first knot, one revolution
 // later, so that join is like any other.
 pub fn Curve.piece(self, index: Size) -> Piece {

@@ -1,10 +1,12 @@
 // Keeps the arm inside its travel. The arm is at its curve's position plus the trim, so that's what
-// is judged.
+// is judged. `check_travel` is the judge, for a new curve and for a new trim alike.
 //
 // A test whose name says "trimmed" adds the trim itself. "Within allowance" lets a position be
 // outside by a rounding error, and "exactly inside" doesn't.
 
-import ./curve { Curve, knots_rise }
+part proofs/travel
+
+import ./curve { Curve, Shape, knots_rise }
 import ./limits { CheckedLimits }
 import ./piece { Piece }
 import ./points { CheckedPoint }
@@ -49,6 +51,28 @@ fn are_trimmed_places_within_allowance(
   allowance = if trim == 0.0 { 0.0 } else { rounding_allowance }
   (low, high) = (limits.min_position - allowance, limits.max_position + allowance)
   points.all(point => low <= point.position + trim <= high)
+}
+
+fn are_trimmed_pieces_within_allowance(
+  curve: Curve,
+  limits: CheckedLimits,
+  trim: Millimeters,
+) -> Bool {
+  proved require every i in 0..curve.knots.size { is_clear_cut(curve.piece(i), limits) }
+
+  claim result == is_trimmed_curve_within_allowance(curve, limits, trim)
+  claim if not result and trim == 0.0 {
+    curve.knots.any(knot => not is_exactly_inside(knot.pose.position + trim, limits))
+  }
+
+  for index in 0..curve.knots.size {
+    if not is_trimmed_piece_within_allowance(curve.piece(index), limits, trim) {
+      proof shows_its_overshoot(curve, index, limits, trim)
+      return false
+    }
+  }
+
+  true
 }
 
 fn is_trimmed_piece_within_allowance(
@@ -109,47 +133,6 @@ pub spec fn is_overshoot_of(
     })
 }
 
-// Fails unless the curve that was fitted to the points stays inside the travel at every angle.
-pub fn check_travel(curve: Curve, points: [CheckedPoint], limits: CheckedLimits, trim: Millimeters)
-    fails Overshoot {
-  proved require every point in points { curve.has_knot_at(point.angle, point.position) }
-  proved require every i in 0..curve.knots.size { is_clear_cut(curve.piece(i), limits) }
-
-  claim if fails Overshoot(overshoot) { is_overshoot_of(overshoot, curve, limits, trim) }
-  claim succeeds
-    == (is_trimmed_curve_within_allowance(curve, limits, trim) and every point in points {
-      is_trimmed_place_within_allowance(point.position, limits, trim)
-    })
-
-  if not are_trimmed_places_within_allowance(points, limits, trim) {
-    fail furthest_knot(curve, limits, trim)
-  }
-
-  for index in 0..curve.knots.size {
-    if not is_trimmed_piece_within_allowance(curve.piece(index), limits, trim) {
-      proof shows_its_overshoot(curve, index, limits, trim)
-      fail furthest_knot(curve, limits, trim)
-    }
-  }
-}
-
-// A curve is cut so that, with no trim, a piece only seems to leave the travel if a knot does.
-proof fn shows_its_overshoot(curve: Curve, index: Size, limits: CheckedLimits, trim: Millimeters) {
-  require index < curve.knots.size, is_clear_cut(curve.piece(index), limits)
-  require not is_trimmed_piece_within_allowance(curve.piece(index), limits, trim)
-
-  claim not is_trimmed_curve_within_allowance(curve, limits, trim)
-  claim if trim == 0.0 {
-    curve.knots.any(knot => not is_exactly_inside(knot.pose.position + trim, limits))
-  }
-
-  if trim == 0.0 {
-    spec piece = curve.piece(index)
-    prove every control in piece.position_controls() { control + trim == control + 0.0 }
-    prove curve.knots.any(knot => not is_exactly_inside(knot.pose.position, limits))
-  }
-}
-
 pub spec fn is_point_outside(
   overshoot: Overshoot,
   points: [CheckedPoint],
@@ -162,10 +145,63 @@ pub spec fn is_point_outside(
     )
 }
 
-// Returns the point that's furthest outside the travel, if any is outside at all. On a curve that
-// never swings past its points, that's the overshoot to name, though rounding can put a knot beside
-// it just as far out.
-pub fn furthest_place_outside(
+// Fails unless the curve plus the trim stays inside the travel at every angle. The places are those
+// that it was fitted to, or just the lowest and highest of them.
+pub fn check_travel(
+  curve: Curve,
+  shape: Shape,
+  places: [CheckedPoint],
+  limits: CheckedLimits,
+  trim: Millimeters,
+) fails Overshoot {
+  proved require every place in places { curve.has_knot_at(place.angle, place.position) }
+  proved require every i in 0..curve.knots.size { is_clear_cut(curve.piece(i), limits) }
+
+  claim succeeds
+    == (is_trimmed_curve_within_allowance(curve, limits, trim) and every place in places {
+      is_trimmed_place_within_allowance(place.position, limits, trim)
+    })
+
+  claim if fails and trim != 0.0 { not is_trimmed_curve_within_allowance(curve, limits, trim) }
+  claim if fails Overshoot(overshoot) {
+    is_overshoot_of(overshoot, curve, limits, trim)
+      or (shape is :monotone and is_point_outside(overshoot, places, limits, trim))
+  }
+
+  // The shortcut below never changes an answer.
+  claim if foreseen_overshoot(shape, places, limits, trim) is some(foreseen) {
+    fails Overshoot(overshoot) and identical(overshoot, foreseen)
+  }
+
+  proof points_fit_with_curve(curve, places, limits, trim)
+  if are_trimmed_places_within_allowance(places, limits, trim)
+      and are_trimmed_pieces_within_allowance(curve, limits, trim) {
+    return
+  }
+
+  // A monotone curve is furthest out at a taught place, so that's the one to name, though rounding
+  // can put a knot beside it a little further.
+  if shape is :monotone and furthest_place_outside(places, limits, trim) is some(place) {
+    fail place
+  }
+
+  fail furthest_knot(curve, limits, trim)
+}
+
+// Returns what `check_travel` would fail with, if the places alone show it. That saves fitting a
+// curve only to refuse it.
+pub fn foreseen_overshoot(
+  shape: Shape,
+  places: [CheckedPoint],
+  limits: CheckedLimits,
+  trim: Millimeters,
+) -> Overshoot? {
+  if shape is :spline or are_trimmed_places_within_allowance(places, limits, trim) { return none }
+  furthest_place_outside(places, limits, trim)
+}
+
+// Returns the taught place that's furthest outside the travel, if any is outside at all.
+fn furthest_place_outside(
   points: [CheckedPoint],
   limits: CheckedLimits,
   trim: Millimeters,
@@ -180,19 +216,6 @@ pub fn furthest_place_outside(
   }
 
   none
-}
-
-// Fails with the furthest point if any is outside the travel, by more than its allowance.
-pub fn check_positions(points: [CheckedPoint], limits: CheckedLimits, trim: Millimeters)
-    fails Overshoot {
-  claim succeeds == every point in points {
-    is_trimmed_place_within_allowance(point.position, limits, trim)
-  }
-
-  claim if fails Overshoot(overshoot) { is_point_outside(overshoot, points, limits, trim) }
-
-  furthest = furthest_place_outside(points, limits, trim) else return
-  if not are_trimmed_places_within_allowance(points, limits, trim) { fail furthest }
 }
 
 // Returns the lowest and the highest of the points. Any trim that keeps those inside the travel
@@ -213,53 +236,6 @@ pub fn outermost_of(points: [CheckedPoint]) -> [CheckedPoint; 2] {
   }
 
   [lowest, highest]
-}
-
-pub proof fn stays_near_travel(
-  curve: Curve,
-  limits: CheckedLimits,
-  trim: Millimeters,
-  angle: Angle,
-) {
-  require is_trimmed_curve_within_allowance(curve, limits, trim)
-
-  spec position = curve.pose_at(angle).position
-
-  claim limits.min_position - 1e-9 <= trimmed(position, trim) <= limits.max_position + 1e-9
-  claim trimmed(position, trim) == position + trim
-
-  prove limits.min_position - 1e-9 <= position + trim <= limits.max_position + 1e-9
-  prove position.is_finite()
-}
-
-// With a trim, the taught points need no more room than the curve that they're on.
-pub proof fn points_fit_with_curve(
-  curve: Curve,
-  points: [CheckedPoint],
-  limits: CheckedLimits,
-  trim: Millimeters,
-) {
-  require every point in points { curve.has_knot_at(point.angle, point.position) }
-
-  claim if trim != 0.0 and is_trimmed_curve_within_allowance(curve, limits, trim) {
-    every point in points {
-      is_trimmed_place_within_allowance(point.position, limits, trim)
-    }
-  } by {
-    prove every point in points {
-      is_trimmed_place_within_allowance(point.position, limits, trim)
-    } by {
-      prove curve.pose_at(point.angle).position == point.position
-      stays_near_travel(curve, limits, trim, point.angle)
-      trim_keeps_order(curve.pose_at(point.angle).position, point.position, trim)
-    }
-  }
-}
-
-// Floats that are equal may still differ, in the sign of a zero.
-pub proof fn equals_are_as_near(held: F64, a: F64, b: F64) {
-  require a == b, (held - a).abs() <= 1e-6
-  claim (held - b).abs() <= 1e-6
 }
 
 // Removes the rounding error that `check_travel` allows.

@@ -17,7 +17,7 @@ const bulge = [
 
 fn overshoot_with(trim: Millimeters) -> Overshoot? {
   curve = cut_at_extremes(spline.fit(bulge), arm)
-  check_travel(curve, bulge, arm, trim) catch overshoot { return overshoot }
+  check_travel(curve, :spline, bulge, arm, trim) catch overshoot { return overshoot }
   none
 }
 
@@ -30,8 +30,7 @@ test "a curve is judged with the trim added, between its points too" {
 }
 
 fn point_outside_with(trim: Millimeters) -> Overshoot? {
-  check_positions(bulge, arm, trim) catch overshoot { return overshoot }
-  none
+  foreseen_overshoot(:monotone, bulge, arm, trim)
 }
 
 test "a taught point plus the trim gets the allowance for rounding, and no more" {
