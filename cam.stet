@@ -7,24 +7,21 @@ import ./src/curve { Curve, Shape }
 import ./src/dwells {
   Dwell, are_places_of, has_overlap, is_contradicted, is_first_bad, overlap, places_of,
 }
-import ./src/extremes { cut_at_extremes }
+import ./src/fitting { curve_through }
 import ./src/gaps {
   are_one_or_apart, check_gaps, has_close_pair, is_lowest_close_pair, taught_points_are_apart,
 }
 import ./src/limits { CheckedLimits, Limits }
-import ./src/monotone
 import ./src/motion { Motion, Rpm, motion_at }
-import ./src/points { CheckedPoint, Point, are_valid, in_shaft_order, is_spaced, stands_for }
-import ./src/refusal { Overshoot, Refusal, TrimRefusal }
-import ./src/rest { cuts_rest, neighbors_rest, rests_among, stands_still }
-import ./src/smooth { cubics_can_be_cut, cuts_are_cubics, is_smooth, steepness_of }
+import ./src/points { CheckedPoint, Point, are_valid, in_shaft_order, stands_for }
+import ./src/refusal { Refusal, TrimRefusal }
+import ./src/rest { neighbors_rest, rests_among, stands_still }
+import ./src/smooth { is_smooth }
 import ./src/speed { fastest_rpm, keeps_to }
-import ./src/spline
 import ./src/travel {
-  check_travel, equals_are_as_near, foreseen_overshoot, held_inside, is_clear_cut,
-  is_trimmed_curve_within_allowance, is_overshoot_of, is_point_outside,
-  is_trimmed_place_within_allowance, outermost_of, points_fit_with_curve, stays_near_travel,
-  trimmed,
+  check_travel, equals_are_as_near, foreseen_overshoot, held_inside, is_clear_cut, is_overshoot_of,
+  is_point_outside, is_trimmed_curve_within_allowance, is_trimmed_place_within_allowance,
+  outermost_of, points_fit_with_curve, stays_near_travel, trimmed,
 }
 import ./src/units { Millimeters, trim_keeps_order, wrap_angle }
 
@@ -171,7 +168,7 @@ export fn Cam.teach(edit self, points: [Point], limits: Limits) -> F64 fails Ref
   // The least gap has no say in the curve or the speed that a list gets.
   claim if succeeds and @profile is some(profile) {
     without_gap = Limits { ..limits, least_gap: 0.0 }.checked()
-    curve = curve_through(in_shaft_order(points), without_gap)
+    curve = curve_through(in_shaft_order(points), :spline, without_gap)
     identical(profile.curve, curve) and result == fastest_rpm(curve, without_gap)
   }
 
@@ -193,14 +190,19 @@ export fn Cam.teach(edit self, points: [Point], limits: Limits) -> F64 fails Ref
 
   claim if fails :overshoot(overshoot) {
     checked = limits.checked()
-    is_overshoot_of(overshoot, curve_through(in_shaft_order(points), checked), checked, @pad_trim)
+    is_overshoot_of(
+      overshoot,
+      curve_through(in_shaft_order(points), :spline, checked),
+      checked,
+      @pad_trim,
+    )
   }
 
   // With a trim, no part of the curve is refused for what counts as rounding.
   claim if fails :overshoot(_) and @pad_trim != 0.0 {
     checked = limits.checked()
     not is_trimmed_curve_within_allowance(
-      curve_through(in_shaft_order(points), checked),
+      curve_through(in_shaft_order(points), :spline, checked),
       checked,
       @pad_trim,
     )
@@ -215,7 +217,7 @@ export fn Cam.teach(edit self, points: [Point], limits: Limits) -> F64 fails Ref
   check_gaps(ordered, least_gap)
   proof taught_points_are_apart(points, ordered, least_gap)
 
-  curve = curve_through(ordered, checked_limits)
+  curve = curve_through(ordered, :spline, checked_limits)
   check_travel(curve, :spline, ordered, checked_limits, @pad_trim) catch place {
     fail :overshoot(place)
   }
@@ -226,19 +228,6 @@ export fn Cam.teach(edit self, points: [Point], limits: Limits) -> F64 fails Ref
   proof outermost_suffice(accepted, @pad_trim)
   @profile = accepted
   max_rpm
-}
-
-fn curve_through(points: [CheckedPoint], limits: CheckedLimits) -> Curve {
-  require not points.is_empty()
-  proved require is_spaced(points)
-
-  claim is_smooth(result, points)
-
-  fitted = spline.fit(points)
-  proof cubics_can_be_cut(fitted, 1000.0 * steepness_of(points))
-  curve = cut_at_extremes(fitted, limits)
-  proof cuts_are_cubics(fitted, curve, 1000.0 * steepness_of(points))
-  curve
 }
 
 // Does what `teach` does, and also holds the arm still in each dwell. They may be in any order, and
@@ -290,7 +279,7 @@ export fn Cam.teach_with_dwells(edit self, points: [Point], dwells: [Dwell], lim
   // The least gap has no say in the curve or the speed that a list gets.
   claim if not dwells.is_empty() and succeeds and @profile is some(profile) {
     without_gap = Limits { ..limits, least_gap: 0.0 }.checked()
-    curve = curve_with_dwells(places_of(points, dwells), without_gap)
+    curve = curve_through(places_of(points, dwells), :monotone, without_gap)
     identical(profile.curve, curve) and result == fastest_rpm(curve, without_gap)
   }
 
@@ -326,13 +315,13 @@ export fn Cam.teach_with_dwells(edit self, points: [Point], dwells: [Dwell], lim
   claim if not dwells.is_empty() and fails :overshoot(overshoot) {
     (places, checked) = (places_of(points, dwells), limits.checked())
     is_point_outside(overshoot, places, checked, @pad_trim)
-      or is_overshoot_of(overshoot, curve_with_dwells(places, checked), checked, @pad_trim)
+      or is_overshoot_of(overshoot, curve_through(places, :monotone, checked), checked, @pad_trim)
   }
 
   // With a trim, no part of the curve is refused for what counts as rounding.
   claim if not dwells.is_empty() and fails :overshoot(_) and @pad_trim != 0.0 {
     checked = limits.checked()
-    if curve_with_dwells(places_of(points, dwells), checked) returns curve {
+    if curve_through(places_of(points, dwells), :monotone, checked) returns curve {
       not is_trimmed_curve_within_allowance(curve, checked, @pad_trim)
     }
   }
@@ -347,7 +336,7 @@ export fn Cam.teach_with_dwells(edit self, points: [Point], dwells: [Dwell], lim
   places = places_of(points, dwells)
   check_gaps(places, least_gap)
   proof points_fit_with_curve(
-    curve_with_dwells(places, checked_limits),
+    curve_through(places, :monotone, checked_limits),
     places,
     checked_limits,
     @pad_trim,
@@ -356,7 +345,7 @@ export fn Cam.teach_with_dwells(edit self, points: [Point], dwells: [Dwell], lim
     fail :overshoot(place)
   }
 
-  curve = curve_with_dwells(places, checked_limits)
+  curve = curve_through(places, :monotone, checked_limits)
   check_travel(curve, :monotone, places, checked_limits, @pad_trim) catch place {
     fail :overshoot(place)
   }
@@ -368,23 +357,6 @@ export fn Cam.teach_with_dwells(edit self, points: [Point], dwells: [Dwell], lim
   proof places_suffice(accepted, places, points, dwells)
   @profile = accepted
   max_rpm
-}
-
-fn curve_with_dwells(places: [CheckedPoint], limits: CheckedLimits) -> Curve {
-  require not places.is_empty()
-  proved require is_spaced(places)
-
-  claim is_smooth(result, places)
-  claim every place in places { result.has_knot_at(place.angle, place.position) }
-  claim every i in 0..result.knots.size { is_clear_cut(result.piece(i), limits) }
-  claim rests_among(result, places)
-
-  fitted = monotone.fit(places)
-  proof cubics_can_be_cut(fitted, 1000.0 * steepness_of(places))
-  curve = cut_at_extremes(fitted, limits)
-  proof cuts_are_cubics(fitted, curve, 1000.0 * steepness_of(places))
-  proof cuts_rest(fitted, curve, places)
-  curve
 }
 
 // A curve that passes through the places, and rests among them, does all that was taught.

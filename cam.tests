@@ -1,6 +1,6 @@
 import math { pi }
 import random
-import ./src/refusal { Neighbors, Overlap }
+import ./src/refusal { Neighbors, Overlap, Overshoot }
 import ./tests/dial { Dial, all_marks, degrees_per_mark, marks }
 import ./tests/model { Model, Sketch, points_of }
 import ./tests/scatter { angles_between, scaled, scatter }
@@ -316,7 +316,7 @@ fn crowded(seed: Int) -> List<Point> { scatter(seed, 200, 1e-9) }
 
 // Returns the curve that `teach` would judge, even if it would refuse it.
 fn curve_of(taught_points: [Point], limits: Limits = roomy) -> Curve {
-  curve_through(in_shaft_order(taught_points), limits.checked())
+  curve_through(in_shaft_order(taught_points), :spline, limits.checked())
 }
 
 fn extent_of(curve: Curve) -> (F64, F64) {
