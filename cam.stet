@@ -3,27 +3,23 @@
 
 must not panic
 
-import ./src/curve { Curve, Shape }
-import ./src/dwells {
-  Dwell, are_places_of, has_overlap, is_contradicted, is_first_bad, overlap, places_of,
-}
+import ./src/dwells { Dwell, has_overlap, is_contradicted, is_first_bad, overlap, places_of }
 import ./src/fitting { curve_through }
 import ./src/gaps {
   are_one_or_apart, check_gaps, has_close_pair, is_lowest_close_pair, taught_points_are_apart,
 }
-import ./src/limits { CheckedLimits, Limits }
+import ./src/limits { Limits }
 import ./src/motion { Motion, Rpm, motion_at }
 import ./src/points { CheckedPoint, Point, are_valid, in_shaft_order, stands_for }
+import ./src/profile { Profile, places_suffice }
 import ./src/refusal { Refusal, TrimRefusal }
-import ./src/rest { neighbors_rest, rests_among, stands_still }
 import ./src/smooth { is_smooth }
 import ./src/speed { fastest_rpm, keeps_to }
 import ./src/travel {
-  check_travel, equals_are_as_near, foreseen_overshoot, held_inside, is_clear_cut, is_overshoot_of,
-  is_point_outside, is_trimmed_curve_within_allowance, is_trimmed_place_within_allowance,
-  outermost_of, points_fit_with_curve, stays_near_travel, trimmed,
+  equals_are_as_near, held_inside, is_overshoot_of, is_point_outside,
+  is_trimmed_curve_within_allowance, outermost_of, stays_near_travel, trimmed,
 }
-import ./src/units { Millimeters, trim_keeps_order, wrap_angle }
+import ./src/units { Millimeters, wrap_angle }
 
 // The bytes of heap that a cam needs, for each point of the longest list that it's taught. It
 // covers the curve in use and a new one, but not what the allocator itself adds or wastes.
@@ -40,68 +36,6 @@ pub type Cam { profile: Profile? = none, pad_trim: Millimeters = 0.0 }
   claim if @profile is some(profile) { profile.fits(@pad_trim) }
   // Every taught position, plus the trim, is inside the travel. With a trim of 0, that's exact.
   claim if @profile is some(profile) { profile.has_span_inside(@pad_trim) }
-
-// A curve, the limits that it was accepted for, and how fast it can run within them. Nothing here
-// includes the trim or depends on it, so trims can't pile up.
-type Profile {
-  curve: Curve,
-  shape: Shape,
-  limits: CheckedLimits,
-  max_rpm: Rpm,
-  // The lowest and highest of the taught places, which a later trim is judged by.
-  outermost: [CheckedPoint; 2],
-}
-  claim @max_rpm == fastest_rpm(@curve, @limits)
-  claim every place in @outermost { @curve.has_knot_at(place.angle, place.position) }
-  claim every i in 0..@curve.knots.size { is_clear_cut(@curve.piece(i), @limits) }
-
-// Returns true if the arm stays inside its travel with this trim.
-spec fn Profile.fits(self, trim: Millimeters) -> Bool {
-  is_trimmed_curve_within_allowance(@curve, @limits, trim) and every place in @outermost {
-    is_trimmed_place_within_allowance(place.position, @limits, trim)
-  }
-}
-
-spec fn Profile.spans(self, position: F64) -> Bool {
-  @outermost[0].position <= position <= @outermost[1].position
-}
-
-spec fn Profile.has_span_inside(self, trim: Millimeters) -> Bool {
-  every position: Millimeters {
-    if @spans(position) { is_trimmed_place_within_allowance(position, @limits, trim) }
-  }
-}
-
-proof fn outermost_suffice(profile: Profile, trim: Millimeters) {
-  require profile.fits(trim)
-
-  claim profile.has_span_inside(trim)
-
-  prove every position: Millimeters {
-    if profile.spans(position) {
-      is_trimmed_place_within_allowance(position, profile.limits, trim)
-    }
-  } by {
-    trim_keeps_order(profile.outermost[0].position, position, trim)
-    trim_keeps_order(profile.outermost[1].position, position, trim)
-  }
-}
-
-spec fn Profile.passes_through(self, point: CheckedPoint) -> Bool {
-  @curve.pose_at(point.angle).position == point.position and @spans(point.position)
-}
-
-spec fn Profile.dwells_in(self, dwell: Dwell) -> Bool {
-  wrap_angle(dwell.start_angle) is some(start)
-    and wrap_angle(dwell.end_angle) is some(end)
-    and stands_still(@curve, start, end, dwell.position)
-    and @spans(dwell.position)
-}
-
-spec fn Profile.honors(self, point: Point, dwells: [Dwell]) -> Bool {
-  dwells.any(dwell => dwell.reaches(point.angle) and dwell.position == point.position)
-    or any kept: CheckedPoint { stands_for(kept, point) and @passes_through(kept) }
-}
 
 // Why a cam can't say where the arm should be.
 pub type Fault =
@@ -217,15 +151,11 @@ export fn Cam.teach(edit self, points: [Point], limits: Limits) -> F64 fails Ref
   check_gaps(ordered, least_gap)
   proof taught_points_are_apart(points, ordered, least_gap)
 
-  curve = curve_through(ordered, :spline, checked_limits)
-  check_travel(curve, :spline, ordered, checked_limits, @pad_trim) catch place {
+  accepted = Profile(ordered, :spline, checked_limits, @pad_trim) catch place {
     fail :overshoot(place)
   }
 
-  max_rpm = fastest_rpm(curve, checked_limits)
-  outermost = outermost_of(ordered)
-  accepted = Profile { curve, shape: :spline, limits: checked_limits, max_rpm, outermost }
-  proof outermost_suffice(accepted, @pad_trim)
+  max_rpm = accepted.max_rpm
   @profile = accepted
   max_rpm
 }
@@ -335,48 +265,15 @@ export fn Cam.teach_with_dwells(edit self, points: [Point], dwells: [Dwell], lim
   least_gap = limits.checked_least_gap()
   places = places_of(points, dwells)
   check_gaps(places, least_gap)
-  proof points_fit_with_curve(
-    curve_through(places, :monotone, checked_limits),
-    places,
-    checked_limits,
-    @pad_trim,
-  )
-  if foreseen_overshoot(:monotone, places, checked_limits, @pad_trim) is some(place) {
+
+  accepted = Profile(places, :monotone, checked_limits, @pad_trim) catch place {
     fail :overshoot(place)
   }
 
-  curve = curve_through(places, :monotone, checked_limits)
-  check_travel(curve, :monotone, places, checked_limits, @pad_trim) catch place {
-    fail :overshoot(place)
-  }
-
-  max_rpm = fastest_rpm(curve, checked_limits)
-  outermost = outermost_of(places)
-  accepted = Profile { curve, shape: :monotone, limits: checked_limits, max_rpm, outermost }
-  proof outermost_suffice(accepted, @pad_trim)
+  max_rpm = accepted.max_rpm
   proof places_suffice(accepted, places, points, dwells)
   @profile = accepted
   max_rpm
-}
-
-// A curve that passes through the places, and rests among them, does all that was taught.
-proof fn places_suffice(
-  profile: Profile,
-  places: [CheckedPoint],
-  points: [Point],
-  dwells: [Dwell],
-) {
-  require rests_among(profile.curve, places),
-    every place in places { profile.passes_through(place) }
-  require are_places_of(places, points, dwells), not is_contradicted(points, dwells)
-
-  claim every dwell in dwells { profile.dwells_in(dwell) } by {
-    if wrap_angle(dwell.start_angle) is some(start) and wrap_angle(dwell.end_angle) is some(end) {
-      neighbors_rest(profile.curve, places, start, end, dwell.position)
-    }
-  }
-
-  claim every point in points { profile.honors(point, dwells) }
 }
 
 // Returns the recommended shaft speed, which is the fastest that the arm can follow, forward or
@@ -413,13 +310,7 @@ export fn Cam.set_trim(edit self, trim: F64) fails TrimRefusal {
 
   checked_trim = Millimeters.of(trim) else fail :bad_trim
   if @profile is some(profile) {
-    check_travel(
-      profile.curve, profile.shape, profile.outermost, profile.limits, checked_trim,
-    ) catch place {
-      fail :overshoot(place)
-    }
-
-    proof outermost_suffice(profile, checked_trim)
+    profile.check_trim(checked_trim) catch place { fail :overshoot(place) }
   }
 
   @pad_trim = checked_trim
@@ -478,39 +369,4 @@ export fn Cam.follow(self, angle: F64, rpm: F64) -> Motion fails Fault {
   held = held_inside(wanted, profile.limits)
   proof equals_are_as_near(held, wanted, motion.position + @pad_trim)
   Motion { ..motion, position: held }
-}
-
-// Without dwells, the two ways to teach give the same answer, and leave the same cam.
-pub fn teaches_alike(cam: Cam, points: [Point], limits: Limits) -> ProofOnly<Bool> {
-  claim result
-
-  var one = copy cam, other = copy cam
-  var answers: (F64?, Refusal?) = (none, none), other_answers: (F64?, Refusal?) = (none, none)
-  { answers.0 = one.teach(points, limits) } catch refusal { answers.1 = refusal }
-  {
-    other_answers.0 = other.teach_with_dwells(points, [], limits)
-  } catch refusal {
-    other_answers.1 = refusal
-  }
-
-  proof_only(identical(one, other) and identical(answers, other_answers))
-}
-
-// Trims don't pile up. Whatever two cams have been through, the same curve and trim make them the
-// same cam, in whichever order they're given.
-pub fn forgets_its_past(
-  take one: Cam,
-  take other: Cam,
-  points: [Point],
-  dwells: [Dwell],
-  limits: Limits,
-  trim: F64,
-) -> ProofOnly<Bool> fails Refusal | TrimRefusal {
-  claim if succeeds { result }
-
-  _ = one.teach_with_dwells(points, dwells, limits)
-  one.set_trim(trim)
-  other.set_trim(trim)
-  _ = other.teach_with_dwells(points, dwells, limits)
-  proof_only(identical(one, other))
 }

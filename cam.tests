@@ -4,6 +4,7 @@ import ./src/refusal { Neighbors, Overlap, Overshoot }
 import ./tests/dial { Dial, all_marks, degrees_per_mark, marks }
 import ./tests/model { Model, Sketch, points_of }
 import ./tests/scatter { angles_between, scaled, scatter }
+import ./src/curve { Curve }
 
 fn points(pairs: [(F64, F64)]) -> List<Point> {
   pairs.map(((angle, position)) => Point { angle, position })
