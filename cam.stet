@@ -4,7 +4,7 @@
 must not panic
 
 import ./src/dwells { Dwell, has_overlap, is_contradicted, is_first_bad, overlap, places_of }
-import ./src/fitting { curve_through }
+import ./src/fitting { curve_through, shape_for }
 import ./src/gaps {
   are_one_or_apart, check_gaps, has_close_pair, is_lowest_close_pair, taught_points_are_apart,
 }
@@ -145,19 +145,7 @@ export fn Cam.teach(edit self, points: [Point], limits: Limits) -> F64 fails Ref
   claim never panics
   claim terminates
 
-  checked_limits = limits.checked()
-  least_gap = limits.checked_least_gap()
-  ordered = in_shaft_order(points)
-  check_gaps(ordered, least_gap)
-  proof taught_points_are_apart(points, ordered, least_gap)
-
-  accepted = Profile(ordered, :spline, checked_limits, @pad_trim) catch place {
-    fail :overshoot(place)
-  }
-
-  max_rpm = accepted.max_rpm
-  @profile = accepted
-  max_rpm
+  @teach_with_dwells(points, [], limits)
 }
 
 // Does what `teach` does, and also holds the arm still in each dwell. They may be in any order, and
@@ -165,10 +153,13 @@ export fn Cam.teach(edit self, points: [Point], limits: Limits) -> F64 fails Ref
 // dwell to the next.
 export fn Cam.teach_with_dwells(edit self, points: [Point], dwells: [Dwell], limits: Limits) -> F64
     fails Refusal {
+  spec is_empty = points.is_empty() and dwells.is_empty()
   spec has_good_points = limits.is_valid() and every point in points { point.is_valid() }
   spec has_good_numbers = has_good_points and every dwell in dwells { dwell.is_valid() }
-  spec is_consistent =
-    has_good_numbers and not has_overlap(dwells) and not is_contradicted(points, dwells)
+  spec is_consistent = not is_empty
+    and has_good_numbers
+    and not has_overlap(dwells)
+    and not is_contradicted(points, dwells)
 
   // A refused curve changes nothing, and no curve changes the trim.
   claim if fails { identical(self, old self) }
@@ -197,61 +188,58 @@ export fn Cam.teach_with_dwells(edit self, points: [Point], dwells: [Dwell], lim
   }
 
   // Only taught positions are kept to judge a later trim by.
-  claim if not dwells.is_empty() and succeeds and @profile is some(profile) {
+  claim if succeeds and @profile is some(profile) {
     identical(profile.outermost, outermost_of(places_of(points, dwells)))
   }
 
   // The arm doesn't jolt, at the ends of a dwell or anywhere else.
-  claim if not dwells.is_empty() and succeeds and @profile is some(profile) {
+  claim if succeeds and @profile is some(profile) {
     is_smooth(profile.curve, places_of(points, dwells))
   }
 
   // The least gap has no say in the curve or the speed that a list gets.
-  claim if not dwells.is_empty() and succeeds and @profile is some(profile) {
+  claim if succeeds and @profile is some(profile) {
     without_gap = Limits { ..limits, least_gap: 0.0 }.checked()
-    curve = curve_through(places_of(points, dwells), :monotone, without_gap)
+    curve = curve_through(places_of(points, dwells), shape_for(dwells), without_gap)
     identical(profile.curve, curve) and result == fastest_rpm(curve, without_gap)
   }
 
   // Each reason is given exactly when it applies and no earlier one does.
-  claim if not dwells.is_empty() {
-    (fails :bad_point(_)) == (limits.is_valid() and not has_good_points)
-      and (fails :bad_dwell(_)) == (has_good_points and not has_good_numbers)
-      and (fails :overlapping_dwells(_)) == (has_good_numbers and has_overlap(dwells))
-      and (fails :conflicting_points(_))
-        == (has_good_numbers and not has_overlap(dwells) and is_contradicted(points, dwells))
-  }
-
-  claim if not dwells.is_empty() {
-    (fails :too_close(_))
-      == (is_consistent and has_close_pair(places_of(points, dwells), limits.least_gap))
-  }
-
-  claim if not dwells.is_empty() and succeeds { is_consistent }
-  claim if not dwells.is_empty() and fails and is_consistent {
-    fails :too_close(_) or fails :overshoot(_)
-  }
+  claim (fails :bad_least_gap) == (limits.has_valid_arm() and not limits.is_valid())
+  claim (fails :no_points) == (limits.is_valid() and is_empty)
+  claim (fails :bad_point(_)) == (limits.is_valid() and not has_good_points)
+  claim (fails :bad_dwell(_)) == (has_good_points and not has_good_numbers)
+  claim (fails :overlapping_dwells(_)) == (has_good_numbers and has_overlap(dwells))
+  claim (fails :conflicting_points(_))
+    == (has_good_numbers and not has_overlap(dwells) and is_contradicted(points, dwells))
+  claim (fails :too_close(_))
+    == (is_consistent and has_close_pair(places_of(points, dwells), limits.least_gap))
+  claim if succeeds { is_consistent }
+  claim if fails and is_consistent { fails :too_close(_) or fails :overshoot(_) }
 
   // What a refusal names is at fault.
-  claim if not dwells.is_empty() and fails :bad_dwell(index) { is_first_bad(dwells, index) }
-  claim if not dwells.is_empty() and fails :overlapping_dwells(pair) {
-    overlap(dwells, pair.first_index, pair.second_index)
-  }
+  claim if fails :bad_dwell(index) { is_first_bad(dwells, index) }
+  claim if fails :overlapping_dwells(pair) { overlap(dwells, pair.first_index, pair.second_index) }
 
-  claim if not dwells.is_empty() and fails :too_close(pair) {
+  claim if fails :too_close(pair) {
     is_lowest_close_pair(pair, places_of(points, dwells), limits.least_gap)
   }
 
-  claim if not dwells.is_empty() and fails :overshoot(overshoot) {
+  claim if fails :overshoot(overshoot) {
     (places, checked) = (places_of(points, dwells), limits.checked())
     is_point_outside(overshoot, places, checked, @pad_trim)
-      or is_overshoot_of(overshoot, curve_through(places, :monotone, checked), checked, @pad_trim)
+      or is_overshoot_of(
+        overshoot,
+        curve_through(places, shape_for(dwells), checked),
+        checked,
+        @pad_trim,
+      )
   }
 
   // With a trim, no part of the curve is refused for what counts as rounding.
-  claim if not dwells.is_empty() and fails :overshoot(_) and @pad_trim != 0.0 {
+  claim if fails :overshoot(_) and @pad_trim != 0.0 {
     checked = limits.checked()
-    if curve_through(places_of(points, dwells), :monotone, checked) returns curve {
+    if curve_through(places_of(points, dwells), shape_for(dwells), checked) returns curve {
       not is_trimmed_curve_within_allowance(curve, checked, @pad_trim)
     }
   }
@@ -259,14 +247,20 @@ export fn Cam.teach_with_dwells(edit self, points: [Point], dwells: [Dwell], lim
   claim never panics
   claim terminates
 
-  if dwells.is_empty() { return @teach(points, limits) }
-
   checked_limits = limits.checked()
   least_gap = limits.checked_least_gap()
   places = places_of(points, dwells)
+  prove identical(places, places_of(points, dwells))  // So the claims are about this very list.
   check_gaps(places, least_gap)
+  prove if dwells.is_empty() {
+    every a in points {
+      every b in points { are_one_or_apart(a, b, least_gap) }
+    }
+  } by {
+    taught_points_are_apart(points, places, least_gap)
+  }
 
-  accepted = Profile(places, :monotone, checked_limits, @pad_trim) catch place {
+  accepted = Profile(places, shape_for(dwells), checked_limits, @pad_trim) catch place {
     fail :overshoot(place)
   }
 

@@ -5,7 +5,7 @@ part proofs/dwells
 import ./gaps { points_rise }
 import ./points {
   CheckedPoint, Point, are_one, check_repeats, checked_points, conflict, count_as_one, has_conflict,
-  is_checked, is_just_before, is_kept_for, is_spaced, stands_for, without_repeats,
+  in_shaft_order, is_checked, is_just_before, is_kept_for, is_spaced, stands_for, without_repeats,
 }
 import ./refusal { Overlap, Refusal }
 import ./units { Angle, Millimeters, wrap_angle }
@@ -81,11 +81,10 @@ fn CheckedDwell.covers(self, angle: Angle) -> Bool {
 // one point for each angle that was taught outside them.
 pub fn places_of(taught_points: [Point], taught_dwells: [Dwell]) -> List<CheckedPoint>
     fails Refusal {
-  require not taught_dwells.is_empty()
-
   spec has_good_points = every point in taught_points { point.is_valid() }
   spec has_good_numbers = has_good_points and every dwell in taught_dwells { dwell.is_valid() }
 
+  claim (fails :no_points) == (taught_points.is_empty() and taught_dwells.is_empty())
   claim (fails :bad_point(_)) == not has_good_points
   claim (fails :bad_dwell(_)) == (has_good_points and not has_good_numbers)
   claim (fails :overlapping_dwells(_)) == (has_good_numbers and has_overlap(taught_dwells))
@@ -94,7 +93,8 @@ pub fn places_of(taught_points: [Point], taught_dwells: [Dwell]) -> List<Checked
       and not has_overlap(taught_dwells)
       and is_contradicted(taught_points, taught_dwells))
   claim if fails {
-    fails :bad_point(_)
+    fails :no_points
+      or fails :bad_point(_)
       or fails :bad_dwell(_)
       or fails :overlapping_dwells(_)
       or fails :conflicting_points(_)
@@ -107,6 +107,8 @@ pub fn places_of(taught_points: [Point], taught_dwells: [Dwell]) -> List<Checked
 
   claim if succeeds { is_spaced(result) }
   claim if succeeds { are_places_of(result, taught_points, taught_dwells) }
+
+  if taught_dwells.is_empty() { return in_shaft_order(taught_points) }
 
   var points = checked_points(taught_points)
   dwells = ordered_dwells(taught_dwells)

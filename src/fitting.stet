@@ -1,6 +1,7 @@
 // Makes the curve that the arm follows, from the places that it was taught.
 
 import ./curve { Curve, Shape }
+import ./dwells { Dwell }
 import ./extremes { cut_at_extremes }
 import ./limits { CheckedLimits }
 import ./monotone
@@ -10,9 +11,14 @@ import ./smooth { cubics_can_be_cut, cuts_are_cubics, is_smooth, steepness_of }
 import ./spline
 import ./travel { is_clear_cut }
 
+// A spline would swing past a dwell, and couldn't stand still in one.
+pub fn shape_for(dwells: [Dwell]) -> Shape {
+  if dwells.is_empty() { :spline } else { :monotone }
+}
+
 // Returns the curve through places that are in shaft order, with all the knots that it takes to
-// judge its travel and its speed.
-pub fn curve_through(places: [CheckedPoint], shape: Shape, limits: CheckedLimits) -> Curve {
+// judge its travel and its speed. It's inline to keep down the stack that teaching needs.
+pub inline fn curve_through(places: [CheckedPoint], shape: Shape, limits: CheckedLimits) -> Curve {
   require not places.is_empty()
   proved require is_spaced(places)
 

@@ -75,7 +75,7 @@ pub fn in_shaft_order(taught: [Point]) -> List<CheckedPoint> fails Refusal {
   }
 
   claim if succeeds {
-    every kept in result { taught.any(point => wrap_angle(point.angle) == kept.angle) }
+    every kept in result { taught.any(point => is_checked(point, kept)) }
   }
 
   if taught.is_empty() { fail :no_points }

@@ -10,6 +10,7 @@ import ./motion { Rpm }
 import ./points { CheckedPoint, Point, is_spaced, stands_for }
 import ./refusal { Overshoot }
 import ./rest { neighbors_rest, rests_among, stands_still }
+import ./smooth { is_smooth }
 import ./speed { fastest_rpm }
 import ./travel {
   check_travel, foreseen_overshoot, is_clear_cut, is_trimmed_curve_within_allowance,
@@ -32,8 +33,8 @@ pub type Profile {
   claim every i in 0..@curve.knots.size { is_clear_cut(@curve.piece(i), @limits) }
 
 // Fits a curve through places that are in shaft order, and fails unless it stays inside the travel
-// with the trim added.
-pub fn Profile.new(
+// with the trim added. It's inline to keep down the stack that teaching needs.
+pub inline fn Profile.new(
   places: [CheckedPoint],
   shape: Shape,
   limits: CheckedLimits,
@@ -43,6 +44,12 @@ pub fn Profile.new(
   proved require is_spaced(places)
 
   claim if succeeds { result.fits(trim) and result.has_span_inside(trim) }
+  claim if succeeds {
+    every place in places { result.passes_through(place) }
+  }
+
+  claim if succeeds { is_smooth(result.curve, places) }
+  claim if succeeds and shape is :monotone { rests_among(result.curve, places) }
 
   // This is for a refusal that's foreseen, whose curve is never fitted.
   proof points_fit_with_curve(curve_through(places, shape, limits), places, limits, trim)

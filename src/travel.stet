@@ -53,28 +53,6 @@ fn are_trimmed_places_within_allowance(
   points.all(point => low <= point.position + trim <= high)
 }
 
-fn are_trimmed_pieces_within_allowance(
-  curve: Curve,
-  limits: CheckedLimits,
-  trim: Millimeters,
-) -> Bool {
-  proved require every i in 0..curve.knots.size { is_clear_cut(curve.piece(i), limits) }
-
-  claim result == is_trimmed_curve_within_allowance(curve, limits, trim)
-  claim if not result and trim == 0.0 {
-    curve.knots.any(knot => not is_exactly_inside(knot.pose.position + trim, limits))
-  }
-
-  for index in 0..curve.knots.size {
-    if not is_trimmed_piece_within_allowance(curve.piece(index), limits, trim) {
-      proof shows_its_overshoot(curve, index, limits, trim)
-      return false
-    }
-  }
-
-  true
-}
-
 fn is_trimmed_piece_within_allowance(
   piece: Piece,
   limits: CheckedLimits,
@@ -174,18 +152,16 @@ pub fn check_travel(
   }
 
   proof points_fit_with_curve(curve, places, limits, trim)
-  if are_trimmed_places_within_allowance(places, limits, trim)
-      and are_trimmed_pieces_within_allowance(curve, limits, trim) {
-    return
+  if not are_trimmed_places_within_allowance(places, limits, trim) {
+    fail worst_overshoot(curve, shape, places, limits, trim)
   }
 
-  // A monotone curve is furthest out at a taught place, so that's the one to name, though rounding
-  // can put a knot beside it a little further.
-  if shape is :monotone and furthest_place_outside(places, limits, trim) is some(place) {
-    fail place
+  for index in 0..curve.knots.size {
+    if not is_trimmed_piece_within_allowance(curve.piece(index), limits, trim) {
+      proof shows_its_overshoot(curve, index, limits, trim)
+      fail worst_overshoot(curve, shape, places, limits, trim)
+    }
   }
-
-  fail furthest_knot(curve, limits, trim)
 }
 
 // Returns what `check_travel` would fail with, if the places alone show it. That saves fitting a
@@ -198,6 +174,30 @@ pub fn foreseen_overshoot(
 ) -> Overshoot? {
   if shape is :spline or are_trimmed_places_within_allowance(places, limits, trim) { return none }
   furthest_place_outside(places, limits, trim)
+}
+
+// A monotone curve is furthest out at a taught place, so that's the one to name, though rounding
+// can put a knot beside it a little further.
+fn worst_overshoot(
+  curve: Curve,
+  shape: Shape,
+  places: [CheckedPoint],
+  limits: CheckedLimits,
+  trim: Millimeters,
+) -> Overshoot {
+  proved require has_overshoot(curve, limits, trim)
+
+  if shape is :monotone and furthest_place_outside(places, limits, trim) is some(place) {
+    return place
+  }
+
+  furthest_knot(curve, limits, trim)
+}
+
+// With a trim, rounding can leave a control value outside though no knot is.
+spec fn has_overshoot(curve: Curve, limits: CheckedLimits, trim: Millimeters) -> Bool {
+  curve.knots.any(knot => not is_exactly_inside(knot.pose.position + trim, limits))
+    or (trim != 0.0 and not is_trimmed_curve_within_allowance(curve, limits, trim))
 }
 
 // Returns the taught place that's furthest outside the travel, if any is outside at all.
@@ -216,6 +216,40 @@ fn furthest_place_outside(
   }
 
   none
+}
+
+// The curve has a knot at each of its extremes, so only those need comparing.
+fn furthest_knot(curve: Curve, limits: CheckedLimits, trim: Millimeters) -> Overshoot {
+  spec has_knot_outside =
+    curve.knots.any(knot => not is_exactly_inside(knot.pose.position + trim, limits))
+  proved require has_overshoot(curve, limits, trim)
+
+  claim is_overshoot_of(result, curve, limits, trim)
+  claim every knot in curve.knots {
+    distance_outside(knot.pose.position + trim, limits) <= distance_outside(result.position, limits)
+  }
+
+  var worst = curve.knots[0]
+  for index, knot in curve.knots {
+    invariant any i in 0..curve.knots.size { identical(worst, curve.knots[i]) }
+    invariant every i in 0..index {
+      distance_outside(curve.knots[i].pose.position + trim, limits)
+        <= distance_outside(worst.pose.position + trim, limits)
+    }
+
+    if distance_outside(knot.pose.position + trim, limits)
+        > distance_outside(worst.pose.position + trim, limits) {
+      worst = knot
+    }
+  }
+
+  proof knots_rise(curve.knots)
+  prove worst.angle <= curve.knots[curve.knots.size - 1].angle < 720.0
+  prove if has_knot_outside { distance_outside(worst.pose.position + trim, limits) > 0.0 }
+  prove if has_knot_outside { not is_exactly_inside(worst.pose.position + trim, limits) }
+  prove worst.pose.position.abs() <= 1e36
+  angle = if worst.angle < revolution { worst.angle } else { worst.angle - revolution }
+  Overshoot { angle, position: trimmed(worst.pose.position, trim) }
 }
 
 // Returns the lowest and the highest of the points. Any trim that keeps those inside the travel
@@ -247,41 +281,6 @@ pub fn held_inside(position: F64, limits: CheckedLimits) -> F64 {
   claim (result - position).abs() <= 1e-6
 
   position.clamp(limits.min_position, limits.max_position)
-}
-
-// The curve has a knot at each of its extremes, so only those need comparing.
-fn furthest_knot(curve: Curve, limits: CheckedLimits, trim: Millimeters) -> Overshoot {
-  spec has_knot_outside =
-    curve.knots.any(knot => not is_exactly_inside(knot.pose.position + trim, limits))
-  proved require has_knot_outside
-    or (trim != 0.0 and not is_trimmed_curve_within_allowance(curve, limits, trim))
-
-  claim is_overshoot_of(result, curve, limits, trim)
-  claim every knot in curve.knots {
-    distance_outside(knot.pose.position + trim, limits) <= distance_outside(result.position, limits)
-  }
-
-  var worst = curve.knots[0]
-  for index, knot in curve.knots {
-    invariant any i in 0..curve.knots.size { identical(worst, curve.knots[i]) }
-    invariant every i in 0..index {
-      distance_outside(curve.knots[i].pose.position + trim, limits)
-        <= distance_outside(worst.pose.position + trim, limits)
-    }
-
-    if distance_outside(knot.pose.position + trim, limits)
-        > distance_outside(worst.pose.position + trim, limits) {
-      worst = knot
-    }
-  }
-
-  proof knots_rise(curve.knots)
-  prove worst.angle <= curve.knots[curve.knots.size - 1].angle < 720.0
-  prove if has_knot_outside { distance_outside(worst.pose.position + trim, limits) > 0.0 }
-  prove if has_knot_outside { not is_exactly_inside(worst.pose.position + trim, limits) }
-  prove worst.pose.position.abs() <= 1e36
-  angle = if worst.angle < revolution { worst.angle } else { worst.angle - revolution }
-  Overshoot { angle, position: trimmed(worst.pose.position, trim) }
 }
 
 // This is negative for a position that's inside the travel.

@@ -24,8 +24,8 @@ pub proof fn places_suffice(
   points: [Point],
   dwells: [Dwell],
 ) {
-  require rests_among(profile.curve, places),
-    every place in places { profile.passes_through(place) }
+  require dwells.is_empty() or rests_among(profile.curve, places)
+  require every place in places { profile.passes_through(place) }
   require are_places_of(places, points, dwells), not is_contradicted(points, dwells)
 
   claim every dwell in dwells { profile.dwells_in(dwell) } by {
