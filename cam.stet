@@ -57,39 +57,14 @@ export fn Cam.new() -> Cam {
 // `max_rpm`. If it's refused, the previous curve stays in use, with its own limits and speed. The
 // points are given without the trim. That stays in force, and is added when the travel is checked.
 export fn Cam.teach(edit self, points: [Point], limits: Limits) -> F64 fails Refusal {
-  // A refused curve changes nothing, and no curve changes the trim.
-  claim if fails { identical(self, old self) }
-  claim identical(@trim(), (old self).trim())
+  // All of the claims of `teach_with_dwells` hold here too, by `teaches_alike` in proved.stet.
+  // These say what else is true without dwells.
 
-  // An accepted one is held to the caller's own limits, and to the speed that the caller is told.
-  claim if succeeds {
-    @profile is some(profile)
-      and profile.limits.min_position == limits.min_position
-      and profile.limits.max_position == limits.max_position
-      and profile.limits.max_speed == limits.max_speed
-      and profile.limits.max_acceleration == limits.max_acceleration
-      and profile.max_rpm == result
-  }
-
-  claim if succeeds { result > 0.0 and @max_rpm() == result }
   claim if succeeds { limits.is_valid() and are_valid(points) }
-  claim (fails :bad_least_gap) == (limits.has_valid_arm() and not limits.is_valid())
 
-  // The arm goes exactly to each taught position.
+  // The curve is the spline through the points.
   claim if succeeds and @profile is some(profile) {
-    every point in points {
-      any kept: CheckedPoint { stands_for(kept, point) and profile.passes_through(kept) }
-    }
-  }
-
-  // Only taught positions are kept to judge a later trim by.
-  claim if succeeds and @profile is some(profile) {
-    identical(profile.outermost, outermost_of(in_shaft_order(points)))
-  }
-
-  // The arm doesn't jolt on the way.
-  claim if succeeds and @profile is some(profile) {
-    is_smooth(profile.curve, in_shaft_order(points))
+    identical(profile.curve, curve_through(in_shaft_order(points), :spline, limits.checked()))
   }
 
   // The arm never follows a curve with a repeat that the least gap could have caught.
@@ -99,53 +74,18 @@ export fn Cam.teach(edit self, points: [Point], limits: Limits) -> F64 fails Ref
     }
   }
 
-  // The least gap has no say in the curve or the speed that a list gets.
-  claim if succeeds and @profile is some(profile) {
-    without_gap = Limits { ..limits, least_gap: 0.0 }.checked()
-    curve = curve_through(in_shaft_order(points), :spline, without_gap)
-    identical(profile.curve, curve) and result == fastest_rpm(curve, without_gap)
-  }
-
-  // Good points and limits are refused as too close exactly when two neighbors are.
-  claim (fails :too_close(_))
-    == (limits.is_valid()
-      and are_valid(points)
-      and has_close_pair(in_shaft_order(points), limits.least_gap))
+  // A pair that's too close is two of the points.
   claim if fails :too_close(pair) {
-    is_lowest_close_pair(pair, in_shaft_order(points), limits.least_gap)
-      and points.any(point => wrap_angle(point.angle) == pair.first_angle)
+    points.any(point => wrap_angle(point.angle) == pair.first_angle)
       and points.any(point => wrap_angle(point.angle) == pair.second_angle)
-  }
-
-  // Otherwise they're only refused for an overshoot, which is a place on their curve.
-  claim if fails and limits.is_valid() and are_valid(points) {
-    fails :too_close(_) or fails :overshoot(_)
-  }
-
-  claim if fails :overshoot(overshoot) {
-    checked = limits.checked()
-    is_overshoot_of(
-      overshoot,
-      curve_through(in_shaft_order(points), :spline, checked),
-      checked,
-      @pad_trim,
-    )
-  }
-
-  // With a trim, no part of the curve is refused for what counts as rounding.
-  claim if fails :overshoot(_) and @pad_trim != 0.0 {
-    checked = limits.checked()
-    not is_trimmed_curve_within_allowance(
-      curve_through(in_shaft_order(points), :spline, checked),
-      checked,
-      @pad_trim,
-    )
   }
 
   claim never panics
   claim terminates
 
-  @teach_with_dwells(points, [], limits)
+  max_rpm = @teach_with_dwells(points, [], limits)
+  proof taught_points_are_apart(points, in_shaft_order(points), limits.checked_least_gap())
+  max_rpm
 }
 
 // Does what `teach` does, and also holds the arm still in each dwell. They may be in any order, and
@@ -220,20 +160,14 @@ export fn Cam.teach_with_dwells(edit self, points: [Point], dwells: [Dwell], lim
   // What a refusal names is at fault.
   claim if fails :bad_dwell(index) { is_first_bad(dwells, index) }
   claim if fails :overlapping_dwells(pair) { overlap(dwells, pair.first_index, pair.second_index) }
-
   claim if fails :too_close(pair) {
     is_lowest_close_pair(pair, places_of(points, dwells), limits.least_gap)
   }
 
   claim if fails :overshoot(overshoot) {
-    (places, checked) = (places_of(points, dwells), limits.checked())
-    is_point_outside(overshoot, places, checked, @pad_trim)
-      or is_overshoot_of(
-        overshoot,
-        curve_through(places, shape_for(dwells), checked),
-        checked,
-        @pad_trim,
-      )
+    (places, shape, checked) = (places_of(points, dwells), shape_for(dwells), limits.checked())
+    (shape is :monotone and is_point_outside(overshoot, places, checked, @pad_trim))
+      or is_overshoot_of(overshoot, curve_through(places, shape, checked), checked, @pad_trim)
   }
 
   // With a trim, no part of the curve is refused for what counts as rounding.
@@ -252,13 +186,6 @@ export fn Cam.teach_with_dwells(edit self, points: [Point], dwells: [Dwell], lim
   places = places_of(points, dwells)
   prove identical(places, places_of(points, dwells))  // So the claims are about this very list.
   check_gaps(places, least_gap)
-  prove if dwells.is_empty() {
-    every a in points {
-      every b in points { are_one_or_apart(a, b, least_gap) }
-    }
-  } by {
-    taught_points_are_apart(points, places, least_gap)
-  }
 
   accepted = Profile(places, shape_for(dwells), checked_limits, @pad_trim) catch place {
     fail :overshoot(place)

@@ -107,6 +107,9 @@ pub fn places_of(taught_points: [Point], taught_dwells: [Dwell]) -> List<Checked
 
   claim if succeeds { is_spaced(result) }
   claim if succeeds { are_places_of(result, taught_points, taught_dwells) }
+  claim if succeeds and taught_dwells.is_empty() {
+    identical(result, in_shaft_order(taught_points))
+  }
 
   if taught_dwells.is_empty() { return in_shaft_order(taught_points) }
 
