@@ -4,10 +4,11 @@ part proofs/dwells
 
 import ./gaps { points_rise }
 import ./points {
-  CheckedPoint, Point, are_one, check_repeats, checked_points, conflict, count_as_one, has_conflict,
-  in_shaft_order, is_checked, is_just_before, is_kept_for, is_spaced, stands_for, without_repeats,
+  CheckedPoint, Point, check_repeats, checked_points, conflict, has_conflict, in_shaft_order,
+  is_checked, is_kept_for, is_spaced, stands_for, without_repeats,
 }
 import ./refusal { Overlap, Refusal }
+import ./shaft { are_one, count_as_one, is_just_before, next_index }
 import ./units { Angle, Millimeters, wrap_angle }
 
 // The arm stands at a position, in millimeters, while the shaft turns forward from one angle to the
@@ -253,7 +254,7 @@ fn check_overlaps(dwells: [CheckedDwell]) fails Refusal {
   if dwells.size == 1 { return }
 
   for index, dwell in dwells {
-    next = dwells[next_index(index, dwells)]
+    next = dwells[next_index(index, dwells.size)]
     if dwell.covers(next.start) {
       fail :overlapping_dwells(Overlap {
         first_index: min(dwell.index, next.index),
@@ -263,12 +264,6 @@ fn check_overlaps(dwells: [CheckedDwell]) fails Refusal {
   }
 
   proof all_are_apart(dwells)
-}
-
-fn next_index(index: Size, dwells: [CheckedDwell]) -> Size {
-  require index < dwells.size
-
-  if index + 1 == dwells.size { 0 } else { index + 1 }
 }
 
 // Returns the points that no dwell covers, and fails if one that's covered is at another position.
@@ -317,7 +312,7 @@ fn dwells_around(angle: Angle, dwells: [CheckedDwell]) -> (CheckedDwell, Checked
   started = dwells.partition_point(dwell => dwell.start <= angle)
   before = if started == 0 { dwells.size - 1 } else { started - 1 }
   proof others_are_clear(angle, dwells, before)
-  (dwells[before], dwells[next_index(before, dwells)])
+  (dwells[before], dwells[next_index(before, dwells.size)])
 }
 
 fn check_position(point: CheckedPoint, dwell: CheckedDwell) fails Refusal {

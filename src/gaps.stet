@@ -3,9 +3,10 @@
 part proofs/gaps
 
 import ./limits { LeastGap }
-import ./points { CheckedPoint, Point, is_spaced, stands_for }
+import ./points { CheckedPoint, Point, gap_after, is_spaced, stands_for }
 import ./refusal { Neighbors, Refusal }
-import ./units { revolution, wrap_angle }
+import ./shaft { next_index }
+import ./units { wrap_angle }
 
 // A gap may fall short by this many degrees. Otherwise a table whose step is the least gap, such as
 // 0.1 degrees, would be refused for its rounding errors.
@@ -70,9 +71,7 @@ pub fn check_gaps(points: [CheckedPoint], least_gap: LeastGap) fails Refusal {
       }
     }
 
-    is_last = index == points.size - 1
-    next = if is_last { points[0] } else { points[index + 1] }
-    gap = if is_last { next.angle + revolution - point.angle } else { next.angle - point.angle }
+    (next, gap) = (points[next_index(index, points.size)], gap_after(points, index))
     prove gap == turn(point.angle, next.angle)
     prove every other in points { not is_between(point.angle, other.angle, next.angle) }
     prove every other in points {

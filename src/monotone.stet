@@ -9,6 +9,7 @@ import ./bridge { Scale, are_joined, bridge, can_bridge, is_moderate }
 import ./curve { Curve }
 import ./piece { Knot, Piece, Pose }
 import ./points { CheckedPoint, is_spaced }
+import ./shaft { next_index, previous_index }
 import ./smooth { has_no_sliver, is_made_of_cubics, steepness_of }
 import ./spline { Chord, chord_from }
 import ./units { Millimeters }
@@ -22,7 +23,7 @@ pub fn fit(points: [CheckedPoint]) -> Curve {
   claim is_made_of_cubics(result, 1000.0 * steepness_of(points))
   claim has_no_sliver(result)
   claim every i, point in points {
-    other = points[next(i, points.size)]
+    other = points[next_index(i, points.size)]
     if point.position == other.position {
       result.has_rest(point.angle, other.angle, point.position)
     }
@@ -50,8 +51,8 @@ fn bridge_gaps(taught: Curve, chords: [Chord], scale: ProofOnly<Scale>) -> Curve
       any j in 0..result.knots.size {
         identical(result.knots[j], taught.knots[i])
           and identical(
-            result.knots[next(j, result.knots.size)],
-            taught.knots[next(i, chords.size)],
+            result.knots[next_index(j, result.knots.size)],
+            taught.knots[next_index(i, chords.size)],
           )
       }
     }
@@ -77,8 +78,8 @@ fn bridge_gaps(taught: Curve, chords: [Chord], scale: ProofOnly<Scale>) -> Curve
     gap = taught.piece(index)
     if chord.slope == 0.0 {
       knots.push(gap.start)
-    } else if chords[previous(index, count)].slope == 0.0
-        and chords[next(index, count)].slope == 0.0 {
+    } else if chords[previous_index(index, count)].slope == 0.0
+        and chords[next_index(index, count)].slope == 0.0 {
       middle = halfway(gap, chord, scale)
       add_bridge(edit knots, gap.start, middle, scale)
       add_bridge(edit knots, middle, gap.end, scale)
@@ -111,18 +112,6 @@ fn add_bridge(edit knots: List<Knot>, from: Knot, to: Knot, scale: ProofOnly<Sca
   knots.push(second)
 }
 
-fn previous(index: Size, count: Size) -> Size {
-  require index < count
-
-  if index == 0 { count - 1 } else { index - 1 }
-}
-
-fn next(index: Size, count: Size) -> Size {
-  require index < count
-
-  if index + 1 == count { 0 } else { index + 1 }
-}
-
 // Each sweep at least halves the slopes' distance from the spline's, and usually divides it by
 // three. What's left can't cause a jolt, since the bridges join whatever poses they're given.
 const sweeps = 30
@@ -142,8 +131,9 @@ fn solve_slopes(chords: [Chord]) -> List<F64> {
     for i, after in chords {
       invariant are_limited(slopes, chords)
 
-      before = chords[previous(i, count)]
-      wanted = spline_slope(before, after, slopes[previous(i, count)], slopes[next(i, count)])
+      (back, on) = (previous_index(i, count), next_index(i, count))
+      before = chords[back]
+      wanted = spline_slope(before, after, slopes[back], slopes[on])
       slopes[i] = limited(wanted, before.slope, after.slope)
     }
   }
@@ -193,7 +183,7 @@ fn taught_knots(
 
   claim result.knots.size == points.size
   claim every i, point in points {
-    suits(result.knots[i], point, chords[previous(i, points.size)], chords[i], scale)
+    suits(result.knots[i], point, chords[previous_index(i, points.size)], chords[i], scale)
   }
 
   var knots = List<Knot>()
@@ -201,10 +191,10 @@ fn taught_knots(
   for index, point in points {
     invariant knots.size == index
     invariant every i in 0..index {
-      suits(knots[i], points[i], chords[previous(i, points.size)], chords[i], scale)
+      suits(knots[i], points[i], chords[previous_index(i, points.size)], chords[i], scale)
     }
 
-    (back, on) = (previous(index, points.size), next(index, points.size))
+    (back, on) = (previous_index(index, points.size), next_index(index, points.size))
     around = [slopes[back], slopes[index], slopes[on]]
     knots.push(knot_for(point, chords[back], chords[index], around, scale))
   }

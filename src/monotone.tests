@@ -29,7 +29,7 @@ test "it passes through each point, and goes one way only from there to the next
   points = in_shaft_order(drawn)
   curve = fit(points)
   for i, point in points {
-    (chord, to) = (chord_from(points, i), points[next(i, points.size)].position)
+    (chord, to) = (chord_from(points, i), points[next_index(i, points.size)].position)
     expect curve.pose_at(point.angle).position == point.position
 
     for pose in poses_between(curve, point.angle, point.angle + chord.width) {

@@ -1,6 +1,7 @@
 // Checks the points that a technician taught, and puts them in order around the shaft.
 
 import ./refusal { Refusal }
+import ./shaft { are_one_across_zero, are_one_directly, count_as_one, is_just_before, next_index }
 import ./units { Angle, Millimeters, revolution, wrap_angle }
 
 // Where the arm is, in millimeters, when the shaft is at an angle, in degrees.
@@ -8,18 +9,6 @@ pub data Point { angle: F64, position: F64 }
 
 // A point whose numbers are known to be in range.
 pub data CheckedPoint { angle: Angle, position: Millimeters }
-
-// Angles that are closer than this count as one. Otherwise 0.1 and 360.1, which differ by a
-// rounding error once they're wrapped, would force the arm to stop between them.
-const min_gap = 1e-9
-
-// Returns true if two angles count as one.
-pub fn are_one(a: Angle, b: Angle) -> Bool {
-  claim result == count_as_one(a, b)
-
-  (low, high) = if a <= b { (a, b) } else { (b, a) }
-  high - low < min_gap or low + revolution - high < min_gap
-}
 
 // Returns true if the points rise by at least 1e-9 degrees each, all the way round to the first.
 pub spec fn is_spaced(points: [CheckedPoint]) -> Bool {
@@ -30,12 +19,14 @@ pub spec fn is_spaced(points: [CheckedPoint]) -> Bool {
     and points[0].angle + 360.0 - points[points.size - 1].angle >= 1e-9
 }
 
-// Returns true if the shaft turns forward by less than 1e-9 degrees from one angle to the other.
-pub spec fn is_just_before(from: F64, to: F64) -> Bool {
-  if from <= to { to - from < 1e-9 } else { to + 360.0 - from < 1e-9 }
-}
+// Returns how far the shaft turns from a point to the next, among points that are in shaft order.
+pub fn gap_after(points: [CheckedPoint], index: Size) -> F64 {
+  require index < points.size
 
-pub spec fn count_as_one(a: F64, b: F64) -> Bool { is_just_before(a, b) or is_just_before(b, a) }
+  next = next_index(index, points.size)
+  end = if next == 0 { points[0].angle + revolution } else { points[next].angle }
+  end - points[index].angle
+}
 
 pub spec fn Point.is_valid(self) -> Bool {
   wrap_angle(@angle) is not none and -1e9 <= @position <= 1e9
@@ -162,9 +153,9 @@ pub fn check_repeats(points: [CheckedPoint]) fails Refusal {
       gaps_nest(points[i].angle, previous.angle, point.angle)
     }
 
-    if point.angle - previous.angle < min_gap { check_same_position(previous, point) }
-    if first.angle + revolution - point.angle < min_gap { check_same_position(first, point) }
-    if point.angle + revolution - last.angle < min_gap { check_same_position(point, last) }
+    if are_one_directly(previous.angle, point.angle) { check_same_position(previous, point) }
+    if are_one_across_zero(first.angle, point.angle) { check_same_position(first, point) }
+    if are_one_across_zero(point.angle, last.angle) { check_same_position(point, last) }
   }
 
   prove every a in points {
@@ -231,8 +222,8 @@ pub fn without_repeats(points: [CheckedPoint]) -> List<CheckedPoint> {
       is_kept_for(first, point.angle, point.position)
     }
 
-    if point.angle - previous.angle >= min_gap
-        and first.angle + revolution - point.angle >= min_gap {
+    if not are_one_directly(previous.angle, point.angle)
+        and not are_one_across_zero(first.angle, point.angle) {
       distinct.push(point)
     }
   }

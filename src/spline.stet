@@ -5,12 +5,12 @@ part proofs/spline
 
 import ./curve { Curve }
 import ./piece { Knot, Piece, Pose }
-import ./points { CheckedPoint, is_spaced }
+import ./points { CheckedPoint, gap_after, is_spaced }
 import ./proofs/ring
+import ./shaft { next_index }
 import ./smooth {
   has_no_sliver, is_cubic, is_made_of_cubics, is_no_larger, slope_from, steepness_of, width_from,
 }
-import ./units { revolution }
 
 // The straight line from one point to the next.
 pub data Chord { width: F64, slope: F64 } where 1e-9 <= width <= 720.0
@@ -67,9 +67,8 @@ pub fn chord_from(points: [CheckedPoint], index: Size) -> Chord {
   claim identical(result.width, width_from(points, index))
   claim identical(result.slope, slope_from(points, index))
 
-  is_last = index + 1 == points.size
-  (start, end) = (points[index], points[if is_last { 0 } else { index + 1 }])
-  width = (if is_last { end.angle + revolution } else { end.angle }) - start.angle
+  (start, end) = (points[index], points[next_index(index, points.size)])
+  width = gap_after(points, index)
   Chord { width, slope: (end.position - start.position) / width }
 }
 

@@ -19,9 +19,9 @@ proof fn chords_are_within(points: [CheckedPoint], chords: [Chord]) {
 
   claim are_within(points, chords, steepness_of(points))
   claim every i, chord in chords {
-    if points[i].position == points[next(i, points.size)].position { chord.slope == 0.0 }
+    if points[i].position == points[next_index(i, points.size)].position { chord.slope == 0.0 }
   } by {
-    level_is_flat(points[i].position, points[next(i, points.size)].position, chord.width)
+    level_is_flat(points[i].position, points[next_index(i, points.size)].position, chord.width)
   }
 }
 
@@ -34,7 +34,7 @@ spec fn is_limited(slope: F64, chord: Chord) -> Bool { slope.abs() <= 2.0 * chor
 // Returns true if no slope is more than twice as steep as a chord beside it.
 spec fn are_limited(slopes: [F64], chords: [Chord]) -> Bool {
   slopes.size == chords.size and every i, slope in slopes {
-    is_limited(slope, chords[previous(i, chords.size)]) and is_limited(slope, chords[i])
+    is_limited(slope, chords[previous_index(i, chords.size)]) and is_limited(slope, chords[i])
   }
 }
 
@@ -80,7 +80,7 @@ proof fn gaps_can_be_bridged(taught: Curve, points: [CheckedPoint], chords: [Cho
     are_within(points, chords, scale),
     taught.knots.size == points.size
   require every i, point in points {
-    suits(taught.knots[i], point, chords[previous(i, points.size)], chords[i], scale)
+    suits(taught.knots[i], point, chords[previous_index(i, points.size)], chords[i], scale)
   }
 
   claim every i, chord in chords { is_gap(taught.piece(i), chord, scale) } by {
