@@ -4,15 +4,17 @@
 part proofs/bridge
 
 import ./piece { Knot, Piece, Pose }
-import ./smooth { is_cubic, is_no_larger, leads_to }
+import ./smooth { Steepness, fitting_factor, is_cubic, is_no_larger, leads_to }
 
-// A slope, in mm/degree, that rounding errors are measured against.
-pub type Scale = F64 where 1e-30 <= it <= 2.1e18
+// The narrowest gap that's bridged, in degrees. Points are at least 1e-9 apart, and a move from
+// rest to rest has a bridge for each half, which rounding can make a little less. A quarter of this
+// is still wider than the 1e-10 that `has_no_sliver` asks of a piece.
+pub const narrowest_bridge = 4.9e-10
 
 // Returns true if two knots are far enough apart for a bridge, and aren't large beside `scale`.
 pub spec fn can_bridge(from: Knot, to: Knot, scale: F64) -> Bool {
   width = to.angle - from.angle
-  width >= 4.9e-10
+  width >= narrowest_bridge
     and is_moderate(from.pose, width, scale)
     and is_moderate(to.pose, width, scale)
     and (to.pose.position - from.pose.position).abs() <= 2.5 * scale * width
@@ -28,11 +30,11 @@ pub spec fn is_moderate(pose: Pose, width: F64, scale: F64) -> Bool {
 pub spec fn are_joined(start: Knot, end: Knot, scale: F64) -> Bool {
   start.angle < end.angle
     and end.angle - start.angle >= 1e-10
-    and is_cubic(Piece { start, end }, 1000.0 * scale)
+    and is_cubic(Piece { start, end }, fitting_factor * scale)
 }
 
 // Returns the two knots that go between `from` and `to`, a quarter of the way in from each.
-pub fn bridge(from: Knot, to: Knot, scale: ProofOnly<Scale>) -> [Knot; 2] {
+pub fn bridge(from: Knot, to: Knot, scale: ProofOnly<Steepness>) -> [Knot; 2] {
   proved require can_bridge(from, to, scale)
 
   claim are_joined(from, result[0], scale)

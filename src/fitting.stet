@@ -7,7 +7,7 @@ import ./limits { CheckedLimits }
 import ./monotone
 import ./points { CheckedPoint, is_spaced }
 import ./rest { cuts_rest, rests_among }
-import ./smooth { cubics_can_be_cut, cuts_are_cubics, is_smooth, steepness_of }
+import ./smooth { cubics_can_be_cut, cuts_are_cubics, fitting_factor, is_smooth, steepness_of }
 import ./spline
 import ./travel { is_clear_cut }
 
@@ -32,9 +32,9 @@ pub inline fn curve_through(places: [CheckedPoint], shape: Shape, limits: Checke
     :monotone => monotone.fit(places)
   }
 
-  proof cubics_can_be_cut(fitted, 1000.0 * steepness_of(places))
+  proof cubics_can_be_cut(fitted, fitting_factor * steepness_of(places))
   curve = cut_at_extremes(fitted, limits)
-  proof cuts_are_cubics(fitted, curve, 1000.0 * steepness_of(places))
+  proof cuts_are_cubics(fitted, curve, fitting_factor * steepness_of(places))
   prove if shape is :monotone { rests_among(curve, places) } by { cuts_rest(fitted, curve, places) }
   curve
 }

@@ -5,12 +5,12 @@
 
 part proofs/monotone
 
-import ./bridge { Scale, are_joined, bridge, can_bridge, is_moderate }
+import ./bridge { are_joined, bridge, can_bridge, is_moderate, narrowest_bridge }
 import ./curve { Curve }
 import ./piece { Knot, Piece, Pose }
 import ./points { CheckedPoint, is_spaced }
 import ./shaft { next_index, previous_index }
-import ./smooth { has_no_sliver, is_made_of_cubics, steepness_of }
+import ./smooth { Steepness, fitting_factor, has_no_sliver, is_made_of_cubics, steepness_of }
 import ./spline { Chord, chord_from }
 import ./units { Millimeters }
 
@@ -20,7 +20,7 @@ pub fn fit(points: [CheckedPoint]) -> Curve {
   proved require is_spaced(points)
 
   claim every point in points { result.has_knot_at(point.angle, point.position) }
-  claim is_made_of_cubics(result, 1000.0 * steepness_of(points))
+  claim is_made_of_cubics(result, fitting_factor * steepness_of(points))
   claim has_no_sliver(result)
   claim every i, point in points {
     other = points[next_index(i, points.size)]
@@ -40,12 +40,12 @@ pub fn fit(points: [CheckedPoint]) -> Curve {
 }
 
 // Returns the curve that has the taught knots, and a bridge or two in each gap that isn't flat.
-fn bridge_gaps(taught: Curve, chords: [Chord], scale: ProofOnly<Scale>) -> Curve {
+fn bridge_gaps(taught: Curve, chords: [Chord], scale: ProofOnly<Steepness>) -> Curve {
   require chords.size == taught.knots.size
   proved require every i, chord in chords { is_gap(taught.piece(i), chord, scale) }
 
   claim every knot in taught.knots { result.knots.has(knot) }
-  claim is_made_of_cubics(result, 1000.0 * scale) and has_no_sliver(result)
+  claim is_made_of_cubics(result, fitting_factor * scale) and has_no_sliver(result)
   claim every i, chord in chords {
     if chord.slope == 0.0 {
       any j in 0..result.knots.size {
@@ -73,7 +73,7 @@ fn bridge_gaps(taught: Curve, chords: [Chord], scale: ProofOnly<Scale>) -> Curve
       if chords[i].slope == 0.0 { starts[i + 1] == starts[i] + 1 }
     }
 
-    invariant if index > 0 { lead_to(knots, taught.piece(index - 1).end, scale) }
+    invariant if index > 0 { are_joined_up_to(knots, taught.piece(index - 1).end, scale) }
 
     gap = taught.piece(index)
     if chord.slope == 0.0 {
@@ -99,12 +99,12 @@ fn bridge_gaps(taught: Curve, chords: [Chord], scale: ProofOnly<Scale>) -> Curve
 }
 
 // Adds `from` and the knots that lead on from it, but not `to`.
-fn add_bridge(edit knots: List<Knot>, from: Knot, to: Knot, scale: ProofOnly<Scale>) {
-  proved require can_bridge(from, to, scale) and lead_to(knots, from, scale)
+fn add_bridge(edit knots: List<Knot>, from: Knot, to: Knot, scale: ProofOnly<Steepness>) {
+  proved require can_bridge(from, to, scale) and are_joined_up_to(knots, from, scale)
 
   claim knots.size == (old knots).size + 3 and identical(knots[(old knots).size], from)
   claim every i, knot in old knots { identical(knots[i], knot) }
-  claim lead_to(knots, to, scale)
+  claim are_joined_up_to(knots, to, scale)
 
   [first, second] = bridge(from, to, scale)
   knots.push(from)
@@ -174,7 +174,7 @@ fn taught_knots(
   points: [CheckedPoint],
   chords: [Chord],
   slopes: [F64],
-  scale: ProofOnly<Scale>,
+  scale: ProofOnly<Steepness>,
 ) -> Curve {
   require chords.size == points.size
   proved require is_spaced(points)
@@ -209,7 +209,7 @@ fn knot_for(
   before: Chord,
   after: Chord,
   slopes: [F64; 3],
-  scale: ProofOnly<Scale>,
+  scale: ProofOnly<Steepness>,
 ) -> Knot {
   proved require point.position.abs() / 360.0 <= scale
   proved require before.slope.abs() <= scale
@@ -244,7 +244,7 @@ fn nearer_to_zero(a: F64, b: F64) -> F64 {
 
 // Returns the middle of a move from rest to rest. For h mm in T seconds, one bridge would peak at
 // 8h/T². Two that meet here peak at 1.875h/T and 6h/T², where a cycloidal cam has 2 and 2π.
-fn halfway(gap: Piece, chord: Chord, scale: ProofOnly<Scale>) -> Knot {
+fn halfway(gap: Piece, chord: Chord, scale: ProofOnly<Steepness>) -> Knot {
   proved require is_gap(gap, chord, scale)
 
   claim can_bridge(gap.start, result, scale) and can_bridge(result, gap.end, scale)

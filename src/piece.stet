@@ -6,7 +6,7 @@ part proofs/piece
 import ./proofs/rounding { Bound, mix, near }
 import ./proofs/span { Place }
 import ./proofs/textbook { Cubic, Extent, mix_of_three }
-import ./smooth { is_cubic, is_no_larger, leads_to }
+import ./smooth { cutting_factor, is_cubic, is_no_larger, leads_to }
 import ./units { Millimeters, trim_keeps_order }
 
 // The arm's position in mm, and how it changes with the shaft's angle: its slope in mm/degree, and

@@ -1,4 +1,5 @@
-// What it means for a curve to be smooth. This is only for claims.
+// What it means for a curve to be smooth. This is only for claims, and proofs/README.md is the
+// guide to proving them.
 //
 // A piece works out its position, slope and bend from separate control values. They only describe
 // one motion if its knots agree with each other, as the ends of a cubic do.
@@ -6,6 +7,21 @@
 import ./curve { Curve }
 import ./piece { Piece, Pose, part_is_cubic }
 import ./points { CheckedPoint, is_spaced }
+
+// A slope, in mm/degree, that rounding errors are measured against, as `steepness_of` returns.
+// Points are at most 2e9 mm and at least 1e-9 degrees apart.
+pub type Steepness = F64 where 1e-30 <= it <= 2.1e18
+
+// A fitted piece's `size`, for `is_cubic`, is this many times its points' steepness. The proofs
+// bound a bend times its piece's width by 620 times the steepness in a spline, and by 270 in a
+// bridge, and this is a round number above both.
+pub const fitting_factor = 1000.0
+
+// A part that's cut from a piece gets this many times the piece's `size`. It's hardly larger, but
+// `is_cubic` ties its tolerance to the size, and both of the part's ends have been rounded again.
+// The bound on their positions' errors alone comes to 100 times the piece's tolerance, and this
+// leaves room for those of the slopes and bends.
+pub const cutting_factor = 300.0
 
 // Returns true if a bend that changes steadily, for `width` degrees, takes one pose to the other.
 // So the bend is the rate of change of the slope, and the slope is that of the position. The
@@ -55,13 +71,13 @@ pub proof fn cuts_are_cubics(curve: Curve, cut: Curve, size: F64) {
   require 1e-27 <= size <= 1e25, is_made_of_cubics(curve, size), has_no_sliver(curve)
   require every i in 0..cut.knots.size { curve.has_part(cut.piece(i)) }
 
-  claim is_made_of_cubics(cut, 300.0 * size)
+  claim is_made_of_cubics(cut, cutting_factor * size)
 
-  prove every i in 0..cut.knots.size { is_cubic(cut.piece(i), 300.0 * size) } by {
+  prove every i in 0..cut.knots.size { is_cubic(cut.piece(i), cutting_factor * size) } by {
     prove every j in 0..curve.knots.size {
       if curve.piece(j).has_on_it(cut.piece(i).start)
           and curve.piece(j).has_on_it(cut.piece(i).end) {
-        is_cubic(cut.piece(i), 300.0 * size)
+        is_cubic(cut.piece(i), cutting_factor * size)
       }
     } by {
       part_is_cubic(curve.piece(j), cut.piece(i), size)
@@ -71,7 +87,8 @@ pub proof fn cuts_are_cubics(curve: Curve, cut: Curve, size: F64) {
 
 // Returns true if each piece of a curve is a cubic, to within 3e-9 of its points' steepness.
 pub spec fn is_smooth(curve: Curve, points: [CheckedPoint]) -> Bool {
-  is_spaced(points) and is_made_of_cubics(curve, 300.0 * (1000.0 * steepness_of(points)))
+  is_spaced(points)
+    and is_made_of_cubics(curve, cutting_factor * (fitting_factor * steepness_of(points)))
 }
 
 pub spec fn has_no_sliver(curve: Curve) -> Bool {

@@ -9,15 +9,12 @@ import ./points { CheckedPoint, gap_after, is_spaced }
 import ./proofs/ring
 import ./shaft { next_index }
 import ./smooth {
-  has_no_sliver, is_cubic, is_made_of_cubics, is_no_larger, slope_from, steepness_of, width_from,
+  Steepness, fitting_factor, has_no_sliver, is_cubic, is_made_of_cubics, is_no_larger, slope_from,
+  steepness_of, width_from,
 }
 
 // The straight line from one point to the next.
 pub data Chord { width: F64, slope: F64 } where 1e-9 <= width <= 720.0
-
-// Rounding errors are measured against a slope, in mm/degree, that no chord exceeds. Points are at
-// most 2e9 mm and at least 1e-9 degrees apart.
-type Steepness = F64 where 1e-30 <= it <= 2.1e18
 
 // Returns the spline through points that are in shaft order.
 pub fn fit(points: [CheckedPoint]) -> Curve {
@@ -25,7 +22,7 @@ pub fn fit(points: [CheckedPoint]) -> Curve {
   proved require is_spaced(points)
 
   claim every point in points { result.has_knot_at(point.angle, point.position) }
-  claim is_made_of_cubics(result, 1000.0 * steepness_of(points))
+  claim is_made_of_cubics(result, fitting_factor * steepness_of(points))
   claim has_no_sliver(result)
 
   spec scale = steepness_of(points)

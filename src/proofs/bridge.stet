@@ -6,7 +6,7 @@
 
 part of bridge
 
-type Span = F64 where 4.9e-10 <= it <= 720.0
+type Span = F64 where narrowest_bridge <= it <= 720.0
 
 spec fn are_quarters(a: F64, b: F64, c: F64, w: F64) -> Bool {
   0.24 * w <= a <= 0.26 * w and 0.48 * w <= b <= 0.52 * w and 0.24 * w <= c <= 0.26 * w
@@ -15,7 +15,7 @@ spec fn are_quarters(a: F64, b: F64, c: F64, w: F64) -> Bool {
 proof fn quarters_divide(from: F64, to: F64) {
   spec w = to - from
 
-  require 0.0 <= from <= 720.0, 0.0 <= to <= 720.0, w >= 4.9e-10
+  require 0.0 <= from <= 720.0, 0.0 <= to <= 720.0, w >= narrowest_bridge
 
   spec (first, second) = (from + w / 4.0, to - w / 4.0)
 
@@ -26,12 +26,12 @@ proof fn quarters_divide(from: F64, to: F64) {
 
 // What `is_cubic` asks of a piece's two poses.
 spec fn are_cubic(from: Pose, to: Pose, width: F64, m: F64) -> Bool {
-  is_no_larger(from, width, 1000.0 * m)
-    and is_no_larger(to, width, 1000.0 * m)
-    and leads_to(from, to, width, 1e-14 * (1000.0 * m))
+  is_no_larger(from, width, fitting_factor * m)
+    and is_no_larger(to, width, fitting_factor * m)
+    and leads_to(from, to, width, 1e-14 * (fitting_factor * m))
 }
 
-proof fn sides_meet(start: Side, end: Side, a: F64, b: F64, c: F64, w: Span, m: Scale) {
+proof fn sides_meet(start: Side, end: Side, a: F64, b: F64, c: F64, w: Span, m: Steepness) {
   require are_quarters(a, b, c, w), is_moderate(start.pose, w, m), is_moderate(end.pose, w, m)
   require identical(start.outer, a), identical(start.middle, b)
   require identical(end.outer, -c), identical(end.middle, -b)
@@ -89,13 +89,13 @@ spec fn is_inner(pose: Pose, w: F64, m: F64) -> Bool {
     and pose.bend.abs() <= 270.0 * m / w
 }
 
-proof fn sizes_are_small(pose: Pose, width: F64, w: Span, m: Scale) {
+proof fn sizes_are_small(pose: Pose, width: F64, w: Span, m: Steepness) {
   require 0.0 <= width <= w, is_moderate(pose, w, m) or is_inner(pose, w, m)
 
-  claim is_no_larger(pose, width, 1000.0 * m) and pose.is_bounded()
+  claim is_no_larger(pose, width, fitting_factor * m) and pose.is_bounded()
 }
 
-proof fn share_is_bounded(side: Side, w: Span, m: Scale) {
+proof fn share_is_bounded(side: Side, w: Span, m: Steepness) {
   require are_widths(side.outer, side.middle, w), is_moderate(side.pose, w, m)
 
   claim side.control().abs() <= 13.0 * m
@@ -112,26 +112,26 @@ proof fn share_is_bounded(side: Side, w: Span, m: Scale) {
   )
 }
 
-proof fn control_is_bounded(slope: F64, a: F64, bend: F64, w: Span, m: Scale) {
+proof fn control_is_bounded(slope: F64, a: F64, bend: F64, w: Span, m: Steepness) {
   require a.abs() <= w, slope.abs() <= 2.0 * m, bend.abs() <= 20.0 * m / w
   claim (slope + a * bend / 2.0).abs() <= 13.0 * m
 }
 
-proof fn weighted_sum_is_bounded(a: F64, slope: F64, b: F64, control: F64, w: Span, m: Scale) {
+proof fn weighted_sum_is_bounded(a: F64, slope: F64, b: F64, control: F64, w: Span, m: Steepness) {
   require a.abs() <= w, b.abs() <= w, slope.abs() <= 2.0 * m, control.abs() <= 13.0 * m
 
   claim (a * slope + b * control).abs() <= 16.0 * m * w
   claim (a * slope + b * control).abs() <= 12_000.0 * m
 }
 
-proof fn rest_is_bounded(rise: F64, start_share: F64, end_share: F64, w: Span, m: Scale) {
+proof fn rest_is_bounded(rise: F64, start_share: F64, end_share: F64, w: Span, m: Steepness) {
   require rise.abs() <= 2.5 * m * w,
     start_share.abs() <= 16.0 * m * w,
     end_share.abs() <= 16.0 * m * w
   claim (3.0 * rise - start_share + end_share).abs() <= 40.0 * m * w
 }
 
-proof fn inner_makes_up(total: F64, rest: F64, w: Span, m: Scale) {
+proof fn inner_makes_up(total: F64, rest: F64, w: Span, m: Steepness) {
   require 0.9 * w <= total <= 1.1 * w, rest.abs() <= 40.0 * m * w
 
   claim (rest / total).abs() <= 80.0 * m
@@ -160,7 +160,7 @@ spec fn Reach.holds(self, m: F64) -> Bool {
 }
 
 // From either side, the middle piece starts toward the inner control.
-proof fn side_leads_in(side: Side, d: F64, w: Span, m: Scale) {
+proof fn side_leads_in(side: Side, d: F64, w: Span, m: Steepness) {
   spec (a, b) = (side.outer, side.middle)
 
   require are_widths(a, b, w), is_moderate(side.pose, w, m), d.abs() <= 80.0 * m
@@ -182,7 +182,7 @@ proof fn side_leads_in(side: Side, d: F64, w: Span, m: Scale) {
   lead_is_bounded(b, knot.slope, a, d, m)
 }
 
-proof fn bend_divides(total: F64, d: F64, control: F64, w: Span, m: Scale) {
+proof fn bend_divides(total: F64, d: F64, control: F64, w: Span, m: Steepness) {
   require 0.7 * w <= total.abs() <= w, d.abs() <= 80.0 * m, control.abs() <= 13.0 * m
 
   spec change = 2.0 * (d - control)
@@ -193,12 +193,12 @@ proof fn bend_divides(total: F64, d: F64, control: F64, w: Span, m: Scale) {
   prove change.abs() <= 187.0 * m
 }
 
-proof fn knot_is_bounded(pose: Pose, a: F64, x: F64, w: Span, m: Scale) {
+proof fn knot_is_bounded(pose: Pose, a: F64, x: F64, w: Span, m: Steepness) {
   require a.abs() <= w, is_moderate(pose, w, m), x.abs() <= 270.0 * m / w
   claim is_inner(pose_after(pose, a, x), w, m)
 }
 
-proof fn slope_error(a: F64, b: F64, s: F64, bend: F64, d: F64, x: F64, w: Span, m: Scale) {
+proof fn slope_error(a: F64, b: F64, s: F64, bend: F64, d: F64, x: F64, w: Span, m: Steepness) {
   require a.abs() <= w, b.abs() <= w, s.abs() <= 2.0 * m, d.abs() <= 80.0 * m
   require x.abs() <= 270.0 * m / w, bend.abs() <= 20.0 * m / w
 
@@ -207,7 +207,17 @@ proof fn slope_error(a: F64, b: F64, s: F64, bend: F64, d: F64, x: F64, w: Span,
   claim (s + a * (bend + x) / 2.0 + b * x / 2.0 - d - error / 2.0).abs() <= 1e-12 * m
 }
 
-proof fn reach_error(a: F64, b: F64, p: F64, s: F64, bend: F64, d: F64, x: F64, w: Span, m: Scale) {
+proof fn reach_error(
+  a: F64,
+  b: F64,
+  p: F64,
+  s: F64,
+  bend: F64,
+  d: F64,
+  x: F64,
+  w: Span,
+  m: Steepness,
+) {
   require a.abs() <= w, b.abs() <= w, s.abs() <= 2.0 * m, d.abs() <= 80.0 * m, p.abs() <= 400.0 * m
   require x.abs() <= 270.0 * m / w, bend.abs() <= 20.0 * m / w
 
@@ -218,7 +228,7 @@ proof fn reach_error(a: F64, b: F64, p: F64, s: F64, bend: F64, d: F64, x: F64, 
   claim (miss - a * ((a + b) * x - 2.0 * (d - control)) / 2.0).abs() <= 1e-9 * m
 }
 
-proof fn side_errors_are_small(slope_miss: F64, reach_miss: F64, a: F64, error: F64, m: Scale) {
+proof fn side_errors_are_small(slope_miss: F64, reach_miss: F64, a: F64, error: F64, m: Steepness) {
   require a.abs() <= 720.0, error.abs() <= 1e-13 * m
   require (slope_miss - error / 2.0).abs() <= 1e-12 * m
   require (reach_miss - a * error / 2.0).abs() <= 1e-9 * m
@@ -229,40 +239,40 @@ proof fn side_errors_are_small(slope_miss: F64, reach_miss: F64, a: F64, error: 
   prove (a * error / 2.0).abs() <= 4e-11 * m
 }
 
-proof fn lead_is_bounded(b: F64, slope: F64, a: F64, d: F64, m: Scale) {
+proof fn lead_is_bounded(b: F64, slope: F64, a: F64, d: F64, m: Steepness) {
   require a.abs() <= 720.0, b.abs() <= 720.0, slope.abs() <= 150.0 * m, d.abs() <= 80.0 * m
   claim (b * slope - a * d).abs() <= 170_000.0 * m
 }
 
 // The outer pieces
 
-proof fn first_piece(pose: Pose, a: F64, x: F64, w: Span, m: Scale) {
+proof fn first_piece(pose: Pose, a: F64, x: F64, w: Span, m: Steepness) {
   require 0.0 <= a <= w, is_moderate(pose, w, m), x.abs() <= 270.0 * m / w
-  claim leads_to(pose, pose_after(pose, a, x), a, 1e-14 * (1000.0 * m))
+  claim leads_to(pose, pose_after(pose, a, x), a, 1e-14 * (fitting_factor * m))
 }
 
-proof fn last_piece(pose: Pose, c: F64, y: F64, w: Span, m: Scale) {
+proof fn last_piece(pose: Pose, c: F64, y: F64, w: Span, m: Steepness) {
   require 0.0 <= c <= w, is_moderate(pose, w, m), y.abs() <= 270.0 * m / w
 
-  claim leads_to(pose_after(pose, -c, y), pose, c, 1e-14 * (1000.0 * m))
+  claim leads_to(pose_after(pose, -c, y), pose, c, 1e-14 * (fitting_factor * m))
 
   step_is_undone(c, pose.position, pose.slope, pose.bend, y, w, m)
 }
 
-proof fn step_is_undone(c: F64, p: F64, s: F64, bend: F64, y: F64, w: Span, m: Scale) {
+proof fn step_is_undone(c: F64, p: F64, s: F64, bend: F64, y: F64, w: Span, m: Steepness) {
   require 0.0 <= c <= w, p.abs() <= 400.0 * m, s.abs() <= 2.0 * m
   require bend.abs() <= 20.0 * m / w, y.abs() <= 270.0 * m / w
 
   spec (position, slope) = (p + -c * (s + -c * (2.0 * bend + y) / 6.0), s + -c * (bend + y) / 2.0)
 
-  claim (s - slope - c * (y + bend) / 2.0).abs() <= 1e-14 * (1000.0 * m)
+  claim (s - slope - c * (y + bend) / 2.0).abs() <= 1e-14 * (fitting_factor * m)
   claim (p - position - c * (slope + c * (2.0 * y + bend) / 6.0)).abs()
-    <= 360.0 * (1e-14 * (1000.0 * m))
+    <= 360.0 * (1e-14 * (fitting_factor * m))
 }
 
 // The middle piece
 
-proof fn products_spread(a: F64, b: F64, c: F64, s1: F64, s2: F64, d: F64, m: Scale) {
+proof fn products_spread(a: F64, b: F64, c: F64, s1: F64, s2: F64, d: F64, m: Steepness) {
   require 0.0 <= a <= 720.0, 0.0 <= b <= 720.0, 0.0 <= c <= 720.0
   require s1.abs() <= 150.0 * m, s2.abs() <= 150.0 * m, d.abs() <= 80.0 * m
 
@@ -273,7 +283,7 @@ proof fn products_spread(a: F64, b: F64, c: F64, s1: F64, s2: F64, d: F64, m: Sc
 }
 
 // Both sides' equations and the inner control's add up to the middle piece's rise.
-proof fn rises_add(start: Reach, end: Reach, whole: F64, middle: F64, m: Scale) {
+proof fn rises_add(start: Reach, end: Reach, whole: F64, middle: F64, m: Steepness) {
   spec rest = 3.0 * (end.from - start.from) - start.share + end.share
   spec (rise, lead) = (end.to - start.to, start.lead - end.lead)
 
@@ -297,7 +307,7 @@ proof fn rises_add(start: Reach, end: Reach, whole: F64, middle: F64, m: Scale) 
   )
 }
 
-proof fn wanted_regroups(p: F64, s: F64, q: F64, t: F64, m: Scale) {
+proof fn wanted_regroups(p: F64, s: F64, q: F64, t: F64, m: Steepness) {
   require p.abs() <= 400.0 * m,
     q.abs() <= 400.0 * m,
     s.abs() <= 12_000.0 * m,
@@ -309,7 +319,7 @@ proof fn wanted_regroups(p: F64, s: F64, q: F64, t: F64, m: Scale) {
   claim (3.0 * p + s).abs() <= 14_000.0 * m and (3.0 * q + t).abs() <= 14_000.0 * m
 }
 
-proof fn actual_regroups(p: F64, s: F64, q: F64, t: F64, m: Scale) {
+proof fn actual_regroups(p: F64, s: F64, q: F64, t: F64, m: Steepness) {
   require p.abs() <= 40_000.0 * m,
     q.abs() <= 40_000.0 * m,
     s.abs() <= 170_000.0 * m,
@@ -319,7 +329,7 @@ proof fn actual_regroups(p: F64, s: F64, q: F64, t: F64, m: Scale) {
   claim (q - p).abs() <= 81_000.0 * m and (s - t).abs() <= 350_000.0 * m
 }
 
-proof fn misses_add(a: F64, a0: F64, b: F64, b0: F64, m: Scale) {
+proof fn misses_add(a: F64, a0: F64, b: F64, b0: F64, m: Steepness) {
   require a0.abs() <= 14_000.0 * m, b0.abs() <= 14_000.0 * m
   require (a - a0).abs() <= 1.1e-9 * m, (b - b0).abs() <= 1.1e-9 * m
 
@@ -328,7 +338,7 @@ proof fn misses_add(a: F64, a0: F64, b: F64, b0: F64, m: Scale) {
   prove a.abs() <= 15_000.0 * m and b.abs() <= 15_000.0 * m
 }
 
-proof fn sides_add(sides: F64, actual: F64, wanted: F64, rest: F64, m: Scale) {
+proof fn sides_add(sides: F64, actual: F64, wanted: F64, rest: F64, m: Steepness) {
   require rest.abs() <= 27_000.0 * m, (wanted - rest).abs() <= 1e-10 * m
   require (actual - wanted).abs() <= 2.4e-9 * m, (sides - actual).abs() <= 7e-10 * m
 
@@ -339,7 +349,7 @@ proof fn sides_add(sides: F64, actual: F64, wanted: F64, rest: F64, m: Scale) {
   prove sides.abs() <= 30_000.0 * m
 }
 
-proof fn rise_error(rise: F64, lead: F64, rest: F64, whole: F64, middle: F64, m: Scale) {
+proof fn rise_error(rise: F64, lead: F64, rest: F64, whole: F64, middle: F64, m: Steepness) {
   require rise.abs() <= 81_000.0 * m, lead.abs() <= 350_000.0 * m, rest.abs() <= 27_000.0 * m
   require whole.abs() <= 180_000.0 * m, middle.abs() <= 280_000.0 * m
 
@@ -348,14 +358,14 @@ proof fn rise_error(rise: F64, lead: F64, rest: F64, whole: F64, middle: F64, m:
   claim (3.0 * rise - middle - parts).abs() <= 1e-9 * m
 }
 
-proof fn rise_error_is_small(error: F64, sides: F64, rest: F64, spread: F64, m: Scale) {
+proof fn rise_error_is_small(error: F64, sides: F64, rest: F64, spread: F64, m: Steepness) {
   require sides.abs() <= 3.7e-9 * m, rest.abs() <= 2e-11 * m, spread.abs() <= 5e-10 * m
   require (error - (sides - rest - spread)).abs() <= 1e-9 * m
 
   claim error.abs() <= 5.3e-9 * m
 }
 
-proof fn middle_piece(from: Pose, to: Pose, b: F64, d: F64, w: Span, m: Scale) {
+proof fn middle_piece(from: Pose, to: Pose, b: F64, d: F64, w: Span, m: Steepness) {
   spec from_miss = from.slope + b * from.bend / 2.0 - d
   spec to_miss = to.slope + -b * to.bend / 2.0 - d
   spec rise_miss = 3.0 * (to.position - from.position) - b * (from.slope + to.slope + d)
@@ -365,7 +375,7 @@ proof fn middle_piece(from: Pose, to: Pose, b: F64, d: F64, w: Span, m: Scale) {
     to_miss.abs() <= 1.1e-12 * m,
     rise_miss.abs() <= 5.3e-9 * m
 
-  claim leads_to(from, to, b, 1e-14 * (1000.0 * m))
+  claim leads_to(from, to, b, 1e-14 * (fitting_factor * m))
 
   middle_errors(to.position - from.position, from.slope, to.slope, from.bend, to.bend, b, d, w, m)
   middle_slope_error_is_small(
@@ -393,7 +403,7 @@ proof fn middle_errors(
   b: F64,
   d: F64,
   w: Span,
-  m: Scale,
+  m: Steepness,
 ) {
   require 0.0 <= b <= w, d.abs() <= 80.0 * m, s1.abs() <= 150.0 * m, s2.abs() <= 150.0 * m
   require rise.abs() <= 81_000.0 * m, x.abs() <= 270.0 * m / w, y.abs() <= 270.0 * m / w
@@ -405,11 +415,11 @@ proof fn middle_errors(
   claim (rise - b * (s1 + b * (2.0 * x + y) / 6.0) - parts / 3.0).abs() <= 1e-9 * m
 }
 
-proof fn middle_slope_error_is_small(error: F64, from_miss: F64, to_miss: F64, m: Scale) {
+proof fn middle_slope_error_is_small(error: F64, from_miss: F64, to_miss: F64, m: Steepness) {
   require from_miss.abs() <= 1.1e-12 * m, to_miss.abs() <= 1.1e-12 * m
   require (error - (to_miss - from_miss)).abs() <= 1e-12 * m
 
-  claim error.abs() <= 1e-14 * (1000.0 * m)
+  claim error.abs() <= 1e-14 * (fitting_factor * m)
 }
 
 proof fn middle_position_error_is_small(
@@ -418,14 +428,14 @@ proof fn middle_position_error_is_small(
   b: F64,
   from_miss: F64,
   to_miss: F64,
-  m: Scale,
+  m: Steepness,
 ) {
   spec slip = b * (2.0 * from_miss - to_miss)
 
   require 0.0 <= b <= 720.0, from_miss.abs() <= 1.1e-12 * m, to_miss.abs() <= 1.1e-12 * m
   require rise_miss.abs() <= 5.3e-9 * m, (error - (rise_miss - slip) / 3.0).abs() <= 1e-9 * m
 
-  claim error.abs() <= 360.0 * (1e-14 * (1000.0 * m))
+  claim error.abs() <= 360.0 * (1e-14 * (fitting_factor * m))
 
   prove slip.abs() <= 2.4e-9 * m
 }

@@ -38,7 +38,7 @@ spec fn are_limited(slopes: [F64], chords: [Chord]) -> Bool {
   }
 }
 
-proof fn bend_is_moderate(chord: Chord, start: F64, end: F64, m: Scale) {
+proof fn bend_is_moderate(chord: Chord, start: F64, end: F64, m: Steepness) {
   require chord.slope.abs() <= m, is_limited(start, chord), is_limited(end, chord)
 
   spec bend = first_bend(chord, start, end)
@@ -75,7 +75,12 @@ spec fn is_gap(gap: Piece, chord: Chord, scale: F64) -> Bool {
     and (chord.slope != 0.0 or are_joined(gap.start, gap.end, scale))
 }
 
-proof fn gaps_can_be_bridged(taught: Curve, points: [CheckedPoint], chords: [Chord], scale: Scale) {
+proof fn gaps_can_be_bridged(
+  taught: Curve,
+  points: [CheckedPoint],
+  chords: [Chord],
+  scale: Steepness,
+) {
   require are_chords_of(chords, points),
     are_within(points, chords, scale),
     taught.knots.size == points.size
@@ -88,7 +93,7 @@ proof fn gaps_can_be_bridged(taught: Curve, points: [CheckedPoint], chords: [Cho
   }
 }
 
-proof fn gap_can_be_bridged(gap: Piece, chord: Chord, m: Scale) {
+proof fn gap_can_be_bridged(gap: Piece, chord: Chord, m: Steepness) {
   spec (from, to) = (gap.start.pose, gap.end.pose)
 
   require identical(chord.width, gap.end.angle - gap.start.angle)
@@ -103,7 +108,7 @@ proof fn gap_can_be_bridged(gap: Piece, chord: Chord, m: Scale) {
 
 type Width = F64 where 1e-9 <= it <= 720.0
 
-proof fn rise_is_moderate(rise: F64, w: Width, m: Scale) {
+proof fn rise_is_moderate(rise: F64, w: Width, m: Steepness) {
   require rise.abs() <= 1e37, (rise / w).abs() <= m
 
   claim rise.abs() <= 1.01 * m * w and rise.abs() <= 2.5 * m * w
@@ -111,17 +116,18 @@ proof fn rise_is_moderate(rise: F64, w: Width, m: Scale) {
 }
 
 // A chord's slope can round to 0 when its ends aren't quite level.
-proof fn flat_is_cubic(from: Pose, to: Pose, w: Width, m: Scale) {
+proof fn flat_is_cubic(from: Pose, to: Pose, w: Width, m: Steepness) {
   require from.slope == 0.0, from.bend == 0.0, to.slope == 0.0, to.bend == 0.0
   require from.position.abs() <= 400.0 * m, to.position.abs() <= 400.0 * m
   require (to.position - from.position).abs() <= 1e-50
 
-  claim smooth.is_no_larger(from, w, 1000.0 * m) and smooth.is_no_larger(to, w, 1000.0 * m)
-  claim smooth.leads_to(from, to, w, 1e-14 * (1000.0 * m))
+  claim smooth.is_no_larger(from, w, fitting_factor * m)
+    and smooth.is_no_larger(to, w, fitting_factor * m)
+  claim smooth.leads_to(from, to, w, 1e-14 * (fitting_factor * m))
 }
 
 // Returns true if each knot is joined to the next, and the last of them to `end`.
-spec fn lead_to(knots: [Knot], end: Knot, scale: F64) -> Bool {
+spec fn are_joined_up_to(knots: [Knot], end: Knot, scale: F64) -> Bool {
   (every i in 1..knots.size { are_joined(knots[i - 1], knots[i], scale) })
     and (knots.is_empty() or are_joined(knots[knots.size - 1], end, scale))
 }
@@ -136,13 +142,13 @@ proof fn angles_halve(from: F64, to: F64) {
   claim is_half(angle - from, to - from) and is_half(to - angle, to - from) and from < angle < to
 }
 
-proof fn half_is_moderate(pose: Pose, w: Width, half: F64, m: Scale) {
+proof fn half_is_moderate(pose: Pose, w: Width, half: F64, m: Steepness) {
   require is_half(half, w), is_moderate(pose, w, m)
 
-  claim is_moderate(pose, half, m) and half >= 4.9e-10 and 0.0 <= 20.0 * m / half
+  claim is_moderate(pose, half, m) and half >= narrowest_bridge and 0.0 <= 20.0 * m / half
 }
 
-proof fn rises_halve(from: F64, to: F64, w: Width, half: F64, m: Scale) {
+proof fn rises_halve(from: F64, to: F64, w: Width, half: F64, m: Steepness) {
   require is_half(half, w), from.abs() <= 361.0 * m, to.abs() <= 361.0 * m
   require (to - from).abs() <= 1.01 * m * w
 
@@ -155,12 +161,12 @@ proof fn rises_halve(from: F64, to: F64, w: Width, half: F64, m: Scale) {
   middle_is_near(from, to, 1.01 * m * w, 2.5 * m * half, m)
 }
 
-proof fn halves_are_long(w: Width, half: F64, m: Scale) {
+proof fn halves_are_long(w: Width, half: F64, m: Steepness) {
   require is_half(half, w)
   claim 1.01 * m * w <= 2.5 * m * half and 1e-9 * m <= 1.01 * m * w and 2.5 * m * half <= 1e22
 }
 
-proof fn middle_is_near(from: F64, to: F64, rise: F64, bound: F64, m: Scale) {
+proof fn middle_is_near(from: F64, to: F64, rise: F64, bound: F64, m: Steepness) {
   require from.abs() <= 361.0 * m, to.abs() <= 361.0 * m
   require (to - from).abs() <= rise, 1e-9 * m <= rise <= bound <= 1e22
 

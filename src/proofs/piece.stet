@@ -26,9 +26,9 @@ pub proof fn poses_lead_on(piece: Piece, from: F64, to: F64, size: Extent) {
 
   spec (first, second) = (piece.pose_at(from), piece.pose_at(to))
 
-  claim leads_to(first, second, to - from, 1e-14 * (300.0 * size))
-  claim is_no_larger(first, to - from, 300.0 * size)
-    and is_no_larger(second, to - from, 300.0 * size)
+  claim leads_to(first, second, to - from, 1e-14 * (cutting_factor * size))
+  claim is_no_larger(first, to - from, cutting_factor * size)
+    and is_no_larger(second, to - from, cutting_factor * size)
 
   spec (start, end) =
     (place_of(first, piece.fraction_at(from)), place_of(second, piece.fraction_at(to)))
@@ -47,7 +47,7 @@ spec fn place_of(pose: Pose, t: F64) -> Place {
 
 proof fn is_well_within(position: F64, slope: F64, m: Extent) {
   require position.abs() <= 720.0 * m, slope.abs() <= 2.0 * m
-  claim position.abs() <= 360.0 * (300.0 * m) and slope.abs() <= 300.0 * m
+  claim position.abs() <= 360.0 * (cutting_factor * m) and slope.abs() <= cutting_factor * m
 }
 
 // So a part that's cut from it is a cubic too.
@@ -55,7 +55,7 @@ pub proof fn part_is_cubic(piece: Piece, cut: Piece, size: Extent) {
   require is_cubic(piece, size), piece.end.angle - piece.start.angle >= 1e-10
   require piece.has_on_it(cut.start), piece.has_on_it(cut.end)
 
-  claim is_cubic(cut, 300.0 * size)
+  claim is_cubic(cut, cutting_factor * size)
 
   poses_lead_on(piece, cut.start.angle, cut.end.angle, size)
 }

@@ -1,4 +1,4 @@
-// Why a profile's few places are enough to answer for all that was taught.
+// Why the places that a profile was fitted to answer for all that was taught.
 
 part of profile
 

@@ -6,10 +6,15 @@
 //
 // The prover manages one formula at a time, so most of these just name the parts of a longer one.
 
+import ../smooth { fitting_factor }
+
 type Width = F64 where 1e-9 <= it <= 4000.0
-type Scale = F64 where 1e-30 <= it <= 1e22
 type Value = F64 where -1e35 <= it <= 1e35
 type Coupling = F64 where -0.501 <= it <= 0.0
+
+// What a term is measured against. That's the points' steepness or a multiple of it, or for a share
+// of the first bend, a multiple of the width around the first point.
+type Magnitude = F64 where 1e-30 <= it <= 1e22
 
 spec fn divisor(a: F64, c: F64, n: F64) -> F64 { 2.0 * (a + c) + a * n }
 
@@ -18,12 +23,12 @@ pub spec fn residual(a: F64, c: F64, total: F64, x: F64, y: F64, z: F64) -> F64 
   a * x + 2.0 * (a + c) * y + c * z - total
 }
 
-pub proof fn narrower(a: Width, c: Width, x: F64, bound: Scale) {
+pub proof fn narrower(a: Width, c: Width, x: F64, bound: Magnitude) {
   require x.abs() <= bound / (a + c)
   claim x.abs() <= bound / a and x.abs() <= bound / c
 }
 
-pub proof fn weighted(w: Width, x: Value, bound: Scale) {
+pub proof fn weighted(w: Width, x: Value, bound: Magnitude) {
   require x.abs() <= bound / w
   claim (w * x).abs() <= 1.001 * bound
 }
@@ -55,7 +60,7 @@ proof fn same_sum(x: F64, y: F64, same_x: F64, same_y: F64) {
 }
 
 // The first sweep, where the previous bend is `k + n * this one`.
-pub proof fn eliminating(a: Width, c: Width, total: Value, k: Value, n: Coupling, m: Scale) {
+pub proof fn eliminating(a: Width, c: Width, total: Value, k: Value, n: Coupling, m: Magnitude) {
   require a <= 720.0, c <= 720.0, m <= 1e19
   require total.abs() <= 12.1 * m, k.abs() <= 25.0 * m / a
 
@@ -66,7 +71,7 @@ pub proof fn eliminating(a: Width, c: Width, total: Value, k: Value, n: Coupling
   quotient(a + c, divisor(a, c, n), total - a * k, m)
 }
 
-proof fn quotient(w: Width, d: Width, r: Value, m: Scale) {
+proof fn quotient(w: Width, d: Width, r: Value, m: Magnitude) {
   require d >= 1.498 * w, r.abs() <= 37.2 * m
   claim (r / d).abs() <= 25.0 * m / w
 }
@@ -79,7 +84,7 @@ pub proof fn substituting(
   k: Value,
   n: Coupling,
   z: Value,
-  m: Scale,
+  m: Magnitude,
 ) {
   require a <= 720.0, c <= 720.0, m <= 1e19
   require total.abs() <= 12.1 * m, k.abs() <= 25.0 * m / a, z.abs() <= 77.0 * m / c
@@ -103,22 +108,22 @@ pub proof fn substituting(
   substituting_sum(a * (k + n * y) + 2.0 * (a + c) * y, a * k, d * y, c * z, total, m)
 }
 
-proof fn carried(w: Width, c: Width, d: Width, z: Value, m: Scale) {
+proof fn carried(w: Width, c: Width, d: Width, z: Value, m: Magnitude) {
   require d >= 1.498 * w, z.abs() <= 77.0 * m / c
   claim (-c / d * z).abs() <= 51.5 * m / w
 }
 
-proof fn added(w: Width, x: Value, y: Value, m: Scale) {
+proof fn added(w: Width, x: Value, y: Value, m: Magnitude) {
   require x.abs() <= 25.0 * m / w, y.abs() <= 51.5 * m / w
   claim (x + y).abs() <= 77.0 * m / w
 }
 
-proof fn undivided(c: Width, d: Width, r: Value, z: Value, m: Scale) {
+proof fn undivided(c: Width, d: Width, r: Value, z: Value, m: Magnitude) {
   require r.abs() <= 38.0 * m, z.abs() <= 77.0 * m / c
   claim (d * (r / d + -c / d * z) + c * z - r).abs() <= 2e-13 * m
 }
 
-proof fn regrouped(a: Width, c: Width, k: Value, n: Coupling, y: Value, m: Scale) {
+proof fn regrouped(a: Width, c: Width, k: Value, n: Coupling, y: Value, m: Magnitude) {
   require k.abs() <= 25.0 * m / a, y.abs() <= 77.0 * m / (a + c)
 
   spec left = a * (k + n * y) + 2.0 * (a + c) * y
@@ -126,17 +131,24 @@ proof fn regrouped(a: Width, c: Width, k: Value, n: Coupling, y: Value, m: Scale
   claim (left - (a * k + divisor(a, c, n) * y)).abs() <= 5e-13 * m
 }
 
-proof fn left_is_bounded(a: Width, c: Width, k: Value, n: Coupling, y: Value, m: Scale) {
+proof fn left_is_bounded(a: Width, c: Width, k: Value, n: Coupling, y: Value, m: Magnitude) {
   require k.abs() <= 25.0 * m / a, y.abs() <= 77.0 * m / (a + c)
   claim (a * (k + n * y) + 2.0 * (a + c) * y).abs() <= 300.0 * m
 }
 
-proof fn multiplied_back(d: Width, w: Width, y: Value, m: Scale) {
+proof fn multiplied_back(d: Width, w: Width, y: Value, m: Magnitude) {
   require d <= 2.001 * w, y.abs() <= 77.0 * m / w
   claim (d * y).abs() <= 200.0 * m
 }
 
-proof fn substituting_sum(left: Value, ak: Value, dy: Value, cz: Value, total: Value, m: Scale) {
+proof fn substituting_sum(
+  left: Value,
+  ak: Value,
+  dy: Value,
+  cz: Value,
+  total: Value,
+  m: Magnitude,
+) {
   require left.abs() <= 300.0 * m, ak.abs() <= 26.0 * m, dy.abs() <= 200.0 * m
   require cz.abs() <= 78.0 * m, total.abs() <= 13.0 * m
   require (dy + cz - (total - ak)).abs() <= 2e-13 * m, (left - (ak + dy)).abs() <= 5e-13 * m
@@ -163,7 +175,7 @@ pub proof fn closing(
   sx: F64,
   kz: Value,
   sz: F64,
-  m: Scale,
+  m: Magnitude,
 ) {
   require a <= 720.0, c <= 720.0, m <= 1e19, total.abs() <= 12.1 * m
   require kx.abs() <= 77.0 * m / a, kz.abs() <= 77.0 * m / c, sx.abs() <= 1.0, sz.abs() <= 1.0
@@ -197,7 +209,7 @@ pub proof fn closing(
   )
 }
 
-proof fn closing_quotient(w: Width, d: F64, r: Value, m: Scale) {
+proof fn closing_quotient(w: Width, d: F64, r: Value, m: Magnitude) {
   require 0.999 * w <= d <= 1e4, r.abs() <= 167.0 * m
 
   claim (r / d).abs() <= 168.0 * m / w and (r / d).abs() <= 620.0 * m / w
@@ -206,7 +218,7 @@ proof fn closing_quotient(w: Width, d: F64, r: Value, m: Scale) {
   claim (2.0 * w * (r / d)).abs() <= 340.0 * m
 }
 
-proof fn closing_term(w: Width, k: Value, share: F64, first: Value, m: Scale) {
+proof fn closing_term(w: Width, k: Value, share: F64, first: Value, m: Magnitude) {
   require k.abs() <= 77.0 * m / w, share.abs() <= 1.0, first.abs() <= 168.0 * m / w
 
   claim (w * (k + share * first) - (w * k + w * share * first)).abs() <= 5e-13 * m
@@ -215,7 +227,7 @@ proof fn closing_term(w: Width, k: Value, share: F64, first: Value, m: Scale) {
   claim (w * k + w * share * first).abs() <= 250.0 * m
 }
 
-proof fn closing_terms(a: Width, c: Width, sx: F64, sz: F64, first: Value, m: Scale) {
+proof fn closing_terms(a: Width, c: Width, sx: F64, sz: F64, first: Value, m: Magnitude) {
   require sx.abs() <= 1.0, sz.abs() <= 1.0, first.abs() <= 168.0 * m / (a + c)
 
   spec apart = 2.0 * (a + c) * first + a * sx * first + c * sz * first
@@ -231,7 +243,7 @@ proof fn closing_rest(
   fz: Value,
   all: Value,
   total: Value,
-  m: Scale,
+  m: Magnitude,
 ) {
   require y.abs() <= 340.0 * m, kx.abs() <= 78.0 * m, kz.abs() <= 78.0 * m, total.abs() <= 13.0 * m
   require fx.abs() <= 170.0 * m, fz.abs() <= 170.0 * m, all.abs() <= 170.0 * m
@@ -247,7 +259,7 @@ proof fn closing_sum(
   near_x: Value,
   near_z: Value,
   total: Value,
-  m: Scale,
+  m: Magnitude,
 ) {
   require x.abs() <= 250.0 * m, y.abs() <= 340.0 * m, z.abs() <= 250.0 * m, total.abs() <= 13.0 * m
   require near_x.abs() <= 250.0 * m, near_z.abs() <= 250.0 * m
@@ -258,7 +270,7 @@ proof fn closing_sum(
 }
 
 // A bend is `k + share * first`, and `whole` is the width on both sides of the first point.
-pub proof fn term(w: Width, k: Value, share: Value, first: Value, whole: Width, m: Scale) {
+pub proof fn term(w: Width, k: Value, share: Value, first: Value, whole: Width, m: Magnitude) {
   require k.abs() <= 77.0 * m / w, share.abs() <= 77.0 * (whole / 24.0) / w
   require first.abs() <= 168.0 * m / whole
 
@@ -274,7 +286,7 @@ pub proof fn term(w: Width, k: Value, share: Value, first: Value, whole: Width, 
 }
 
 // The shares solve the equation with a total of 0, so the first bend's value makes no difference.
-pub proof fn shares_cancel(x: Value, y: Value, z: Value, first: Value, whole: Width, m: Scale) {
+pub proof fn shares_cancel(x: Value, y: Value, z: Value, first: Value, whole: Width, m: Magnitude) {
   require x.abs() <= 3.3 * whole, y.abs() <= 6.6 * whole, z.abs() <= 3.3 * whole
   require first.abs() <= 168.0 * m / whole, (x + y + z - 0.0).abs() <= 1e-12 * (whole / 24.0)
 
@@ -284,7 +296,7 @@ pub proof fn shares_cancel(x: Value, y: Value, z: Value, first: Value, whole: Wi
 // A term of an equation, and the parts of it that come from a constant and from the first bend.
 pub spec data Term { whole: F64, constant: F64, of_first: F64 }
 
-pub proof fn terms_sum(x: Term, y: Term, z: Term, total: Value, m: Scale) {
+pub proof fn terms_sum(x: Term, y: Term, z: Term, total: Value, m: Magnitude) {
   require x.whole.abs() <= 630.0 * m, y.whole.abs() <= 1300.0 * m, z.whole.abs() <= 630.0 * m
   require x.constant.abs() <= 78.0 * m, y.constant.abs() <= 160.0 * m, z.constant.abs() <= 78.0 * m
   require x.of_first.abs() <= 550.0 * m,
@@ -303,14 +315,14 @@ pub proof fn terms_sum(x: Term, y: Term, z: Term, total: Value, m: Scale) {
 // The slope at the start of a chord whose ends have the bends `x` and `y`.
 spec fn slope_at(w: F64, chord: F64, x: F64, y: F64) -> F64 { chord - w * (2.0 * x + y) / 6.0 }
 
-pub proof fn start_slope(w: Width, chord: Value, x: Value, y: Value, m: Scale) {
+pub proof fn start_slope(w: Width, chord: Value, x: Value, y: Value, m: Magnitude) {
   require chord.abs() <= m, x.abs() <= 620.0 * m / w, y.abs() <= 620.0 * m / w
 
-  claim slope_at(w, chord, x, y).abs() <= 1000.0 * m
-  claim (w * x).abs() <= 1000.0 * m and (w * y).abs() <= 1000.0 * m
+  claim slope_at(w, chord, x, y).abs() <= fitting_factor * m
+  claim (w * x).abs() <= fitting_factor * m and (w * y).abs() <= fitting_factor * m
 }
 
-pub proof fn positions_meet(w: Width, from: F64, to: F64, x: Value, y: Value, m: Scale) {
+pub proof fn positions_meet(w: Width, from: F64, to: F64, x: Value, y: Value, m: Magnitude) {
   require w <= 720.0,
     from.abs() / 360.0 <= m,
     to.abs() / 360.0 <= m,
@@ -320,8 +332,8 @@ pub proof fn positions_meet(w: Width, from: F64, to: F64, x: Value, y: Value, m:
 
   spec mean_slope = slope_at(w, (to - from) / w, x, y) + w * (2.0 * x + y) / 6.0
 
-  claim (to - from - w * mean_slope).abs() <= 360.0 * (1e-14 * (1000.0 * m))
-  claim from.abs() <= 360.0 * (1000.0 * m) and to.abs() <= 360.0 * (1000.0 * m)
+  claim (to - from - w * mean_slope).abs() <= 360.0 * (1e-14 * (fitting_factor * m))
+  claim from.abs() <= 360.0 * (fitting_factor * m) and to.abs() <= 360.0 * (fitting_factor * m)
 
   prove (mean_slope - (to - from) / w).abs() <= 1e-12 * m by {
     slope_undone(w, (to - from) / w, x, y, m)
@@ -330,16 +342,16 @@ pub proof fn positions_meet(w: Width, from: F64, to: F64, x: Value, y: Value, m:
   rise_undone(w, to - from, mean_slope, m)
 }
 
-proof fn slope_undone(w: Width, chord: Value, x: Value, y: Value, m: Scale) {
+proof fn slope_undone(w: Width, chord: Value, x: Value, y: Value, m: Magnitude) {
   require chord.abs() <= m, x.abs() <= 620.0 * m / w, y.abs() <= 620.0 * m / w
   claim (slope_at(w, chord, x, y) + w * (2.0 * x + y) / 6.0 - chord).abs() <= 1e-12 * m
 }
 
-proof fn rise_undone(w: Width, rise: Value, mean_slope: F64, m: Scale) {
+proof fn rise_undone(w: Width, rise: Value, mean_slope: F64, m: Magnitude) {
   require w <= 720.0, rise.abs() <= 721.0 * m, (rise / w).abs() <= m
   require (mean_slope - rise / w).abs() <= 1e-12 * m
 
-  claim (rise - w * mean_slope).abs() <= 360.0 * (1e-14 * (1000.0 * m))
+  claim (rise - w * mean_slope).abs() <= 360.0 * (1e-14 * (fitting_factor * m))
 
   prove mean_slope.abs() <= 2.0 * m
 
@@ -348,7 +360,7 @@ proof fn rise_undone(w: Width, rise: Value, mean_slope: F64, m: Scale) {
   rise_error_is_small(rise - w * mean_slope, w * (mean_slope - rise / w), m)
 }
 
-proof fn rise_error(w: Width, rise: F64, mean_slope: F64, m: Scale) {
+proof fn rise_error(w: Width, rise: F64, mean_slope: F64, m: Magnitude) {
   require w <= 720.0, rise.abs() <= 721.0 * m, mean_slope.abs() <= 2.0 * m
   claim (rise - w * mean_slope + w * (mean_slope - rise / w)).abs() <= 1e-11 * m
 }
@@ -358,9 +370,9 @@ proof fn widened(w: Width, x: F64, bound: F64) {
   claim (w * x).abs() <= 720.5 * bound
 }
 
-proof fn rise_error_is_small(error: F64, expected: F64, m: Scale) {
+proof fn rise_error_is_small(error: F64, expected: F64, m: Magnitude) {
   require (error + expected).abs() <= 1e-11 * m, expected.abs() <= 720.5 * (1e-12 * m)
-  claim error.abs() <= 360.0 * (1e-14 * (1000.0 * m))
+  claim error.abs() <= 360.0 * (1e-14 * (fitting_factor * m))
 }
 
 // The equation at a point says that the slope doesn't jump there.
@@ -372,7 +384,7 @@ pub proof fn slopes_meet(
   x: Value,
   y: Value,
   z: Value,
-  m: Scale,
+  m: Magnitude,
 ) {
   require before.abs() <= m, after.abs() <= m
   require x.abs() <= 620.0 * m / a, y.abs() <= 620.0 * m / (a + c), z.abs() <= 620.0 * m / c
@@ -382,7 +394,7 @@ pub proof fn slopes_meet(
 
   require miss.abs() <= 2e-11 * m
 
-  claim jump.abs() <= 1e-14 * (1000.0 * m)
+  claim jump.abs() <= 1e-14 * (fitting_factor * m)
 
   jump_is_residual(a, c, before, after, x, y, z, m)
   jump_is_small(jump, miss, m)
@@ -396,7 +408,7 @@ proof fn jump_is_residual(
   x: Value,
   y: Value,
   z: Value,
-  m: Scale,
+  m: Magnitude,
 ) {
   require before.abs() <= m, after.abs() <= m
   require x.abs() <= 620.0 * m / a, y.abs() <= 620.0 * m / (a + c), z.abs() <= 620.0 * m / c
@@ -406,7 +418,7 @@ proof fn jump_is_residual(
   claim (jump + residual(a, c, 6.0 * (after - before), x, y, z) / 6.0).abs() <= 3e-12 * m
 }
 
-proof fn jump_is_small(jump: F64, miss: F64, m: Scale) {
+proof fn jump_is_small(jump: F64, miss: F64, m: Magnitude) {
   require miss.abs() <= 2e-11 * m, (jump + miss / 6.0).abs() <= 3e-12 * m
-  claim jump.abs() <= 1e-14 * (1000.0 * m)
+  claim jump.abs() <= 1e-14 * (fitting_factor * m)
 }

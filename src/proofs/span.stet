@@ -4,6 +4,7 @@
 // The places are `d` degrees apart, which is the fraction `h` of the cubic's width `w`. `x` and `y`
 // are their bends, and `a` and `b` are what `w` times those would be without rounding.
 
+import ../smooth { cutting_factor }
 import ./textbook { Cubic, Extent, is_bounded }
 import ./rounding { Fraction, Width, mix, near, sum_is_small, widened }
 
@@ -113,7 +114,7 @@ proof fn changes_are_bounded(d: F64, h: F64, w: Width, x: F64, y: F64, a: F64, b
 
   claim (d * (x + y)).abs() <= 4.0 * m and (d * (2.0 * x + y)).abs() <= 4.0 * m
   claim (h * (a + b)).abs() <= 4.0 * m and (h * (2.0 * a + b)).abs() <= 4.0 * m
-  claim (d * x).abs() <= 300.0 * m and (d * y).abs() <= 300.0 * m
+  claim (d * x).abs() <= cutting_factor * m and (d * y).abs() <= cutting_factor * m
 }
 
 // A place that the code worked out, at the fraction `t` of the way along a cubic.
@@ -131,8 +132,9 @@ pub proof fn slopes_follow(c: Cubic, from: Place, to: Place, d: F64, m: Extent) 
 
   require c.is_within(m), from.is_on(c, m), to.is_on(c, m), spans(d, h, c.w)
 
-  claim (to.slope - from.slope - d * (from.bend + to.bend) / 2.0).abs() <= 1e-14 * (300.0 * m)
-  claim (d * from.bend).abs() <= 300.0 * m and (d * to.bend).abs() <= 300.0 * m
+  claim (to.slope - from.slope - d * (from.bend + to.bend) / 2.0).abs()
+    <= 1e-14 * (cutting_factor * m)
+  claim (d * from.bend).abs() <= cutting_factor * m and (d * to.bend).abs() <= cutting_factor * m
 
   spec a = mix(c.u, c.v, from.t)
   spec b = mix(c.u, c.v, to.t)
@@ -167,7 +169,7 @@ proof fn slope_errors_add(a: F64, a0: F64, b: F64, b0: F64, d: F64, d0: F64, m: 
   require near(a, a0, 1e-13 * (2.0 * m)), near(b, b0, 1e-13 * (2.0 * m)), near(d, d0, 1.2e-13 * m)
   require near(b0 - a0, d0 / 2.0, 2e-14 * m)
 
-  claim near(b - a, d / 2.0, 1e-14 * (300.0 * m))
+  claim near(b - a, d / 2.0, 1e-14 * (cutting_factor * m))
 
   slope_differences(a, a0, b, b0, m)
   slope_changes(b - a, b0 - a0, d, d0, m)
@@ -185,7 +187,7 @@ proof fn slope_changes(change: F64, exact: F64, d: F64, d0: F64, m: Extent) {
   require change.abs() <= 7.0 * m, exact.abs() <= 7.0 * m, d.abs() <= 4.0 * m, d0.abs() <= 4.0 * m
   require near(change, exact, 1e-12 * m), near(d, d0, 1.2e-13 * m), near(exact, d0 / 2.0, 2e-14 * m)
 
-  claim near(change, d / 2.0, 1e-14 * (300.0 * m))
+  claim near(change, d / 2.0, 1e-14 * (cutting_factor * m))
 }
 
 pub proof fn positions_follow(c: Cubic, from: Place, to: Place, d: F64, m: Extent) {
@@ -194,7 +196,7 @@ pub proof fn positions_follow(c: Cubic, from: Place, to: Place, d: F64, m: Exten
 
   require c.is_within(m), from.is_on(c, m), to.is_on(c, m), spans(d, h, c.w)
 
-  claim (to.position - from.position - d * mean).abs() <= 360.0 * (1e-14 * (300.0 * m))
+  claim (to.position - from.position - d * mean).abs() <= 360.0 * (1e-14 * (cutting_factor * m))
 
   spec a = mix(c.u, c.v, from.t)
   spec b = mix(c.u, c.v, to.t)
@@ -323,5 +325,5 @@ proof fn position_errors_add(a: F64, a0: F64, b: F64, b0: F64, d: F64, d0: F64, 
   require near(a, a0, 2.5e-13 * (720.0 * m)), near(b, b0, 2.5e-13 * (720.0 * m))
   require near(d, d0, 3.2e-13 * (720.0 * m)), near(b0 - a0, d0, 1e-13 * (720.0 * m))
 
-  claim near(b - a, d, 360.0 * (1e-14 * (300.0 * m)))
+  claim near(b - a, d, 360.0 * (1e-14 * (cutting_factor * m)))
 }

@@ -298,13 +298,13 @@ proof fn pieces_are_cubic(
     solves(chords[i - 1], chords[i], bends[i - 1], bends[i], bends[i + 1], scale)
   }
 
-  claim is_made_of_cubics(curve, 1000.0 * scale) and has_no_sliver(curve)
+  claim is_made_of_cubics(curve, fitting_factor * scale) and has_no_sliver(curve)
 
   prove every i in 0..count {
     identical(curve.piece(i).end.angle - curve.piece(i).start.angle, chords[i].width)
   }
 
-  prove every i in 0..count - 1 { is_cubic(curve.piece(i), 1000.0 * scale) } by {
+  prove every i in 0..count - 1 { is_cubic(curve.piece(i), fitting_factor * scale) } by {
     piece_is_cubic(
       curve.piece(i),
       points[i],
@@ -350,13 +350,13 @@ proof fn piece_is_cubic(
   require from.position.abs() / 360.0 <= scale, to.position.abs() / 360.0 <= scale
   require solves(chord, after, x, y, z, scale)
 
-  claim is_cubic(piece, 1000.0 * scale)
+  claim is_cubic(piece, fitting_factor * scale)
 
   ring.narrower(a, c, y, 620.0 * scale)
   ring.start_slope(a, chord.slope, x, y, scale)
   ring.start_slope(c, after.slope, y, z, scale)
   ring.positions_meet(a, from.position, to.position, x, y, scale)
   ring.slopes_meet(a, c, chord.slope, after.slope, x, y, z, scale)
-  prove is_no_larger(piece.start.pose, a, 1000.0 * scale)
-  prove is_no_larger(piece.end.pose, a, 1000.0 * scale)
+  prove is_no_larger(piece.start.pose, a, fitting_factor * scale)
+  prove is_no_larger(piece.end.pose, a, fitting_factor * scale)
 }
