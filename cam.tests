@@ -1,39 +1,29 @@
 import math { pi }
 import random
-import ./src/refusal { Neighbors, Overlap, Overshoot }
-import ./tests/dial { Dial, all_marks, degrees_per_mark, marks }
-import ./tests/model { Model, Sketch, points_of }
-import ./tests/scatter { angles_between, scaled, scatter }
 import ./src/curve { Curve }
-
-fn points(pairs: [(F64, F64)]) -> List<Point> {
-  pairs.map(((angle, position)) => Point { angle, position })
+import ./src/refusal { Neighbors, Overlap, Overshoot }
+import ./tests/bottles {
+  bulge, dwell, home, labeler, labeler_on, points_at, press, roomy, stroke, travel, wine, wine_and,
 }
-
-fn travel(min_position: F64, max_position: F64) -> Limits {
-  Limits { min_position, max_position, max_speed: 1000.0, max_acceleration: 20_000.0 }
+import ./tests/dial { Dial, all_marks, degrees_per_mark, marks }
+import ./tests/helpers {
+  curve_of, dwelling, extent_of, just_beyond, knot_angles, largest, overshoot_of, position_at,
+  reaching, recommended, still_at, sweep, taught, with_trim,
 }
+import ./tests/model { Model, Sketch, points_of }
+import ./tests/scatter { angles_between, crowded, scaled, scatter }
 
-const roomy = travel(-1e6, 1e6)
-
-fn taught(taught_points: [Point], limits: Limits = roomy) -> Cam {
-  var cam = Cam()
-  _ = cam.teach(taught_points, limits)
-  cam
-}
-
-fn overshoot_of(taught_points: [Point], limits: Limits) -> Overshoot? {
-  _ = taught(taught_points, limits) catch Refusal.overshoot(overshoot) { return overshoot }
-  none
-}
-
-// Goes out by 90 mm in half a revolution, as 90 * (3t² - 2t³), and comes back the same way.
-const stroke = points([(0.0, 0.0), (180.0, 90.0)])
+// Only this file can see inside a cam.
+pub fn curve_in(cam: Cam) -> Curve { (cam.profile else panic("it was taught")).curve }
 
 fn Motion.is_near(self, other: Motion, tolerance: F64) -> Bool {
   @position.is_near(other.position, tolerance)
     and @speed.is_near(other.speed, tolerance)
     and @acceleration.is_near(other.acceleration, tolerance)
+}
+
+fn Overshoot.is_at(self, angle: F64, position: F64) -> Bool {
+  @angle.is_near(angle, 1e-9) and @position.is_near(position, 1e-9)
 }
 
 test "the motion is in millimeters and seconds" {
@@ -54,7 +44,7 @@ test "a running total of the shaft's angle gives the same motion on every revolu
     expect cam.follow(turned + angle, 30.0) == cam.follow(angle, 30.0)
   }
 
-  later = taught(points([(turned, 0.0), (turned + 180.0, 90.0)]))
+  later = taught(points_at([(turned, 0.0), (turned + 180.0, 90.0)]))
   expect later.follow(45.0, 30.0) == cam.follow(45.0, 30.0)
 }
 
@@ -76,7 +66,7 @@ test "nothing jumps at a taught point, or where revolutions join" (sketch: Sketc
 
 test "nothing jumps at the last angle before the first taught point" {
   first = each(1e-300, 0.1, 20.0, 170.0)
-  cam = taught(points([(first, 10.0), (first + 60.0, 50.0), (first + 180.0, 90.0)]))
+  cam = taught(points_at([(first, 10.0), (first + 60.0, 50.0), (first + 180.0, 90.0)]))
   expect cam.follow(first.nextafter(0.0), 30.0).is_near(cam.follow(first, 30.0), 1e-9)
 }
 
@@ -87,11 +77,6 @@ test "a cam that can't answer says why" {
   expect taught(stroke).follow(bad, 1.0) fails :bad_angle
   expect taught(stroke).follow(1.0, bad) fails :bad_rpm
   expect taught(stroke).follow(1.0, 2e9) fails :bad_rpm
-}
-
-// Its points are from 0 to 90 mm, but halfway between the last two it bulges to 112.5 mm.
-fn bulge(turned_by: F64) -> List<Point> {
-  points([(turned_by, 0.0), (turned_by + 120.0, 90.0), (turned_by + 240.0, 90.0)])
 }
 
 test "an overshoot between taught points is refused with its angle" {
@@ -177,8 +162,6 @@ test "an impossible travel is refused" {
   expect taught(stroke, travel(low, high)) fails :bad_travel
 }
 
-fn recommended(cam: Cam) -> F64 { cam.max_rpm() else panic("it was taught") }
-
 test "the speed is set by whichever limit is reached first" {
   // At 30 rpm, the stroke peaks at 135 mm/s and 540 mm/s².
   by_speed = Limits { ..roomy, max_speed: 270.0, max_acceleration: 1e6 }
@@ -208,7 +191,7 @@ test "an arm that never moves can follow any speed" {
   limits =
     each(travel(5.0, 5.0), Limits { ..travel(5.0, 5.0), max_speed: 1e-9, max_acceleration: 1e-9 })
 
-  cam = taught(points([(10.0, 5.0), (20.0, 5.0), (300.0, 5.0)]), limits)
+  cam = taught(points_at([(10.0, 5.0), (20.0, 5.0), (300.0, 5.0)]), limits)
   expect cam.max_rpm() == 1e9
   expect cam.follow(15.0, 1e9) == Motion { position: 5.0, speed: 0.0, acceleration: 0.0 }
 }
@@ -232,9 +215,6 @@ test "an impossible speed or acceleration limit is refused" {
   expect taught(stroke, Limits { ..roomy, max_acceleration: bad }) fails :bad_max_acceleration
 }
 
-// Returns the next number that's further from zero.
-fn just_beyond(x: F64) -> F64 { x.nextafter(2.0 * x) }
-
 test "a speed or acceleration limit may be from 1e-9 to 1e9, and no further" {
   (edge, outside) = each((1e-9, 1e-9.nextafter(0.0)), (1e9, just_beyond(1e9)))
   expect taught(stroke, Limits { ..roomy, max_speed: edge, max_acceleration: edge }) succeeds
@@ -244,10 +224,10 @@ test "a speed or acceleration limit may be from 1e-9 to 1e9, and no further" {
 
 test "a position, an end of the travel and a shaft speed may reach ±1e9, and no further" {
   (edge, widest) = (each(1e9, -1e9), travel(-1e9, 1e9))
-  cam = taught(points([(0.0, edge)]), widest)
+  cam = taught(points_at([(0.0, edge)]), widest)
   expect cam.follow(0.0, edge).position == edge
   expect cam.follow(0.0, just_beyond(edge)) fails :bad_rpm
-  expect taught(points([(0.0, just_beyond(edge))]), widest) fails :bad_point(0)
+  expect taught(points_at([(0.0, just_beyond(edge))]), widest) fails :bad_point(0)
   expect taught(stroke, travel(just_beyond(-1e9), 1e9)) fails :bad_travel
   expect taught(stroke, travel(-1e9, just_beyond(1e9))) fails :bad_travel
 }
@@ -293,8 +273,6 @@ test "the steepest curve that can be taught is refused, and doesn't overflow" {
   expect 0.0 <= overshoot.angle < 360.0 and 1e9 < overshoot.position.abs() < 1e34
 }
 
-fn largest(values: [F64]) -> F64 { values.map(value => value.abs()).max() else 0.0 }
-
 test "a curve through uneven points is the model's" (seed: Int) {
   uneven = scaled(scatter(seed, 24, 0.01), 100.0)
   (cam, model) = (taught(uneven, travel(-1e9, 1e9)), Model(uneven))
@@ -310,25 +288,6 @@ test "a curve through uneven points is the model's" (seed: Int) {
       expect values[i].is_near(model.derivative(order, angle), tolerance)
     }
   }
-}
-
-// These go down to the closest that points can be, where the model's own rounding would spoil it.
-fn crowded(seed: Int) -> List<Point> { scatter(seed, 200, 1e-9) }
-
-// Returns the curve that `teach` would judge, even if it would refuse it.
-fn curve_of(taught_points: [Point], limits: Limits = roomy) -> Curve {
-  curve_through(in_shaft_order(taught_points), :spline, limits.checked())
-}
-
-fn extent_of(curve: Curve) -> (F64, F64) {
-  positions = curve.knots.map(knot => knot.pose.position)
-  (positions.min() else panic("there's a knot"), positions.max() else panic("there's a knot"))
-}
-
-// Returns the points, scaled so that their curve reaches about this far from zero.
-fn reaching(taught_points: [Point], reach: F64) -> List<Point> {
-  (low, high) = extent_of(curve_of(taught_points))
-  scaled(taught_points, reach / max(-low, high))
 }
 
 test "among crowded points, the motion that's returned is the one that the positions make" (
@@ -405,14 +364,6 @@ test "a peak that uses up the whole allowance isn't cut at every float" (seed: I
   expect curve_of(lowered, limits).knots.size <= 4 * lowered.size
 }
 
-// The sample firmware's limits, and its wine bottle.
-fn labeler(least_gap: F64 = 2.0) -> Limits {
-  Limits { ..travel(0.0, 120.0), max_speed: 900.0, max_acceleration: 15_000.0, least_gap }
-}
-
-const wine =
-  points([(0.0, 10.0), (60.0, 30.0), (120.0, 85.0), (180.0, 105.0), (240.0, 85.0), (300.0, 30.0)])
-
 test "an impossible least gap is refused, after the other limits and before the points" {
   bad = each(-1.0, -5e-324, just_beyond(180.0), 180.5, F64.infinity(), -F64.infinity(), F64.nan())
   expect taught(wine, labeler(bad)) fails :bad_least_gap
@@ -424,11 +375,10 @@ test "an impossible least gap is refused, after the other limits and before the 
 
 test "a least gap may be from 0 to 180 degrees" {
   limits = labeler(each(0.0, -0.0, 180.0))
-  expect recommended(taught(points([(0.0, 10.0), (180.0, 100.0)]), limits)).to_fixed(2) == "158.11"
-  expect recommended(taught(points([(30.0, 50.0)]), limits)) == 1e9
+  expect recommended(taught(points_at([(0.0, 10.0), (180.0, 100.0)]), limits)).to_fixed(2)
+    == "158.11"
+  expect recommended(taught(points_at([(30.0, 50.0)]), limits)) == 1e9
 }
-
-fn wine_and(pairs: [(F64, F64)]) -> List<Point> { wine + points(pairs) }
 
 fn refusal_of(taught_points: [Point], limits: Limits = labeler()) -> Refusal? {
   _ = taught(taught_points, limits) catch refusal { return refusal }
@@ -503,7 +453,7 @@ test "a list is refused as too close just when the model says, on any revolution
 
 test "the last and first points of a revolution are neighbors" {
   expect are_at(too_close_in(wine_and([(-0.5, 10.0)])), 359.5, 0.0)
-  expect are_at(too_close_in(points([(0.5, 10.0), (359.0, 10.0)])), 359.0, 0.5)
+  expect are_at(too_close_in(points_at([(0.5, 10.0), (359.0, 10.0)])), 359.0, 0.5)
 }
 
 test "angles that count as one aren't too close, and bad points and conflicts are reported first" {
@@ -524,12 +474,12 @@ test "a gap may fall short of the least gap by a billionth of a degree, and no m
   expect are_at(too_close_in(wine_and([(61.999, 31.5)])), 60.0, 61.999)
 
   from = each(0.0, 90.0, 359.0)
-  expect too_close_in(points([(from, 10.0), (from + 2.0 - 0.999e-9, 10.0)])) is none
-  expect too_close_in(points([(from, 10.0), (from + 2.0 - 1.001e-9, 10.0)])) is not none
+  expect too_close_in(points_at([(from, 10.0), (from + 2.0 - 0.999e-9, 10.0)])) is none
+  expect too_close_in(points_at([(from, 10.0), (from + 2.0 - 1.001e-9, 10.0)])) is not none
 }
 
 test "of several pairs that are too close, the one whose first angle is lowest is named" {
-  several = points([(359.9, 10.0), (240.5, 85.0), (121.0, 86.0)]) + wine
+  several = points_at([(359.9, 10.0), (240.5, 85.0), (121.0, 86.0)]) + wine
   expect are_at(too_close_in(several), 120.0, 121.0)
 }
 
@@ -569,27 +519,6 @@ test "a list that the least gap lets through gets the same answer as with none" 
   if refusal_of(spaced, limits) is none {
     expect taught(spaced, with_gap) == taught(spaced, limits)
   }
-}
-
-fn dwell(start_angle: F64, end_angle: F64, position: F64) -> Dwell {
-  Dwell { start_angle, end_angle, position }
-}
-
-// Where the sample's arm picks up a label, and where it presses it on.
-const home = dwell(330.0, 30.0, 0.0)
-const press = dwell(150.0, 210.0, 100.0)
-
-fn dwelling(dwells: [Dwell], pairs: [(F64, F64)] = [], limits: Limits = labeler()) -> Cam {
-  var cam = Cam()
-  _ = cam.teach_with_dwells(points(pairs), dwells, limits)
-  cam
-}
-
-fn still_at(position: F64) -> Motion { Motion { position, speed: 0.0, acceleration: 0.0 } }
-
-// Returns the motion at 80 rpm, in 1,200 steps from one angle to the other.
-fn sweep(cam: Cam, from: F64, to: F64) -> List<Motion> {
-  List.filled_by(1201, i => cam.follow(from + (to - from) * F64(i) / 1200.0, 80.0))
 }
 
 fn stays_within(cam: Cam, low: F64, high: F64) -> Bool {
@@ -644,7 +573,7 @@ test "teaching more points can slow the line, by as much as README.md says" {
   sparse = taught(wine, labeler())
   readings = List.filled_by(180, i => (2.0 * F64(i), position_at(sparse, 2.0 * F64(i)).round_to(1)))
   expect recommended(sparse).round() == 150.0
-  expect recommended(taught(points(readings), labeler())).round() == 63.0
+  expect recommended(taught(points_at(readings), labeler())).round() == 63.0
 }
 
 test "a slow approach or a slow start doesn't go past the dwell" {
@@ -821,10 +750,6 @@ fn with_some_dwells(drawn: [Point], seed: Int, limits: Limits) -> Cam {
   dwelling(dwells, others, limits)
 }
 
-fn knot_angles(cam: Cam) -> List<F64> {
-  (cam.profile else panic("it was taught")).curve.knots.map(knot => knot.angle)
-}
-
 test "among crowded dwells, the motion that's returned is the one that the positions make" (
   seed: Int,
 ) {
@@ -904,13 +829,7 @@ test "awkward dwells are either refused or followed safely" (
   }
 }
 
-fn with_trim(take cam: Cam, trim: F64) -> Cam {
-  cam.set_trim(trim)
-  cam
-}
-
 fn wine_with(trim: F64) -> Cam { with_trim(taught(wine, labeler()), trim) }
-fn position_at(cam: Cam, angle: F64) -> F64 { cam.follow(angle, 100.0).position }
 
 test "a trim is added to the arm's position, and leaves its speed alone" {
   (cam, direction) = (wine_with(2.5), each(1.0, -1.0))
@@ -972,7 +891,7 @@ test "a bad trim is refused, and changes nothing" {
 test "a trim may reach ±1e9" {
   edge = each(1e9, -1e9)
   var cam = with_trim(Cam(), edge)
-  _ = cam.teach(points([(0.0, -edge)]), labeler())
+  _ = cam.teach(points_at([(0.0, -edge)]), labeler())
   expect cam.trim() == edge and position_at(cam, 90.0) == 0.0
 }
 
@@ -987,10 +906,6 @@ test "teaching again doesn't add the trim again, and each cam has its own" {
 
   second = taught(wine, labeler())
   expect second.trim() == 0.0 and position_at(second, 90.0).is_near(57.5, 1e-9)
-}
-
-fn Overshoot.is_at(self, angle: F64, position: F64) -> Bool {
-  @angle.is_near(angle, 1e-9) and @position.is_near(position, 1e-9)
 }
 
 test "a trim that would leave the travel is refused with the angle, and changes nothing" {
@@ -1025,10 +940,6 @@ test "a trim may take the arm to the very end of the travel, but not past the al
   expect cam.follow(0.0, 80.0) == still_at(0.0)
 }
 
-fn labeler_on(min_position: F64, max_position: F64) -> Limits {
-  Limits { ..labeler(), min_position, max_position }
-}
-
 // These are 3.2 mm inside a travel of 5 to 115, but 8.2 - 3.2 rounds to just under 5.
 const inset_dwells = [dwell(330.0, 30.0, 8.2), dwell(150.0, 210.0, 111.8)]
 
@@ -1046,7 +957,7 @@ test "a dwell may be trimmed to the end of the travel, though the sum rounds pas
 }
 
 test "so may a taught point, but no further" {
-  var cam = taught(points([(0.0, 20.0), (180.0, 119.9)]), labeler_on(0.0, 120.3))
+  var cam = taught(points_at([(0.0, 20.0), (180.0, 119.9)]), labeler_on(0.0, 120.3))
   cam.set_trim(0.4)
   expect position_at(cam, 180.0) == 120.3
   expect sweep(cam, 0.0, 360.0).all(motion => motion.position <= 120.3)
@@ -1238,7 +1149,7 @@ test "any trim that brings a taught place to an end of the travel is accepted, i
 
 test "a taught place that needs the allowance can't go back to a trim of 0" (has_dwell: Bool) {
   var cam = with_trim(Cam(), 1e-12)
-  too_low = points([(0.0, -1e-10), (180.0, 90.0)])
+  too_low = points_at([(0.0, -1e-10), (180.0, 90.0)])
   expect teach_drawn(edit cam, too_low, has_dwell, labeler()) is none
   expect cam.set_trim(each(0.0, -0.0)) fails :overshoot(place) and place.position == -1e-10
   expect cam.trim() == 1e-12 and position_at(cam, 0.0) == 0.0
@@ -1267,7 +1178,7 @@ test "among crowded points, a trim may fill the travel" (seed: Int, has_dwell: B
   (drawn, trim) = (reaching(crowded(seed), reach), reach * each(0.013, -0.7))
   var wide = Cam(), cam = with_trim(Cam(), trim)
   expect teach_drawn(edit wide, drawn, has_dwell, travel(-1e9, 1e9)) is none
-  (low, high) = extent_of((wide.profile else panic("it was taught")).curve)
+  (low, high) = extent_of(curve_in(wide))
 
   // On a travel of kilometers, rounding is more than the allowance.
   room = if reach < 1e6 { 0.0 } else { 1e-13 * reach }
@@ -1289,7 +1200,7 @@ test "with dwells, an overshoot names the first on the shaft of the places that 
   peaks = [(270.0, 110.0), (90.0, 110.0)]
   var after = dwelling(dwells, peaks), before = with_trim(Cam(), trim)
   expect overshoot_of_trim(edit after, trim) == Overshoot { angle, position }
-  expect before.teach_with_dwells(points(peaks), dwells, labeler()) fails :overshoot(place)
+  expect before.teach_with_dwells(points_at(peaks), dwells, labeler()) fails :overshoot(place)
     and place == Overshoot { angle, position }
   expect before.trim() == trim and before.max_rpm() is none
 }

@@ -1,9 +1,4 @@
-fn dwell(start_angle: F64, end_angle: F64, position: F64) -> Dwell {
-  Dwell { start_angle, end_angle, position }
-}
-
-const home = dwell(330.0, 30.0, 0.0)
-const press = dwell(150.0, 210.0, 100.0)
+import /tests/bottles { dwell, home, press }
 
 fn overlap_in(dwells: [Dwell]) -> (Int, Int)? {
   _ = ordered_dwells(dwells) catch Refusal.overlapping_dwells(pair) {

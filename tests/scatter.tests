@@ -28,6 +28,9 @@ pub fn scatter(seed: Int, most: Int, least_gap: F64) -> List<Point> {
   points.sorted_by(point => point.angle)
 }
 
+// These go down to the closest that points can be, where the model's own rounding would spoil it.
+pub fn crowded(seed: Int) -> List<Point> { scatter(seed, 200, 1e-9) }
+
 pub fn scaled(points: [Point], factor: F64) -> List<Point> {
   points.map(point => Point { ..point, position: point.position * factor })
 }
