@@ -8,7 +8,7 @@ import ./tests/bottles {
 import ./tests/dial { Dial, all_marks, degrees_per_mark, marks }
 import ./tests/helpers {
   curve_of, dwelling, extent_of, just_beyond, knot_angles, largest, overshoot_of, position_at,
-  reaching, recommended, still_at, sweep, taught, with_trim,
+  reaching, recommended, refusal_of, still_at, sweep, taught, with_trim,
 }
 import ./tests/model { Model, Sketch, points_of }
 import ./tests/scatter { angles_between, crowded, scaled, scatter }
@@ -290,6 +290,22 @@ test "a curve through uneven points is the model's" (seed: Int) {
   }
 }
 
+// Expects an acceleration that changes steadily, for `time` seconds, to take one motion to the
+// other.
+fn expect_one_cubic(
+  from: Motion,
+  to: Motion,
+  time: F64,
+  speed_tolerance: F64,
+  position_tolerance: F64,
+) {
+  gain = time * (from.acceleration + to.acceleration) / 2.0
+  distance = time * (from.speed + to.speed) / 2.0
+    - time * time * (to.acceleration - from.acceleration) / 12.0
+  expect (to.speed - from.speed).is_near(gain, speed_tolerance)
+  expect (to.position - from.position).is_near(distance, position_tolerance)
+}
+
 test "among crowded points, the motion that's returned is the one that the positions make" (
   seed: Int,
 ) {
@@ -302,11 +318,7 @@ test "among crowded points, the motion that's returned is the one that the posit
   top_speed = largest(motions.map(motion => motion.speed))
   for i in 1..angles.size {
     (from, to, time) = (motions[i - 1], motions[i], angles[i] - angles[i - 1])
-    gain = time * (from.acceleration + to.acceleration) / 2.0
-    distance = time * (from.speed + to.speed) / 2.0
-      - time * time * (to.acceleration - from.acceleration) / 12.0
-    expect (to.speed - from.speed).is_near(gain, 1e-12 * top_speed)
-    expect (to.position - from.position).is_near(distance, 1e-12 * (100.0 + time * top_speed))
+    expect_one_cubic(from, to, time, 1e-12 * top_speed, 1e-12 * (100.0 + time * top_speed))
   }
 }
 
@@ -338,14 +350,9 @@ test "among crowded points, a curve that fills its travel is accepted, with few 
   expect curve_of(close, limits).knots.size <= 4 * close.size + 200
 }
 
-test "among uneven points, the arm just reaches a limit at the recommended speed" (seed: Int) {
-  least_gap = each(0.5, 1e-3, 1e-9)
-  uneven = reaching(scatter(seed, 200, least_gap), 100.0)
-  limits = Limits { ..roomy, max_speed: each(1e-3, 1e9), max_acceleration: 1e6 }
-  cam = taught(uneven, limits)
-  if recommended(cam) == 1e9 { return }
-
-  motions = curve_of(uneven).knots.map(knot => cam.follow(knot.angle, recommended(cam)))
+// Expects the arm just to reach a limit at the recommended speed, at one of these angles.
+fn expect_limit_reached(cam: Cam, angles: [F64], limits: Limits, least_gap: F64) {
+  motions = angles.map(angle => cam.follow(angle, recommended(cam)))
   speed = largest(motions.map(motion => motion.speed)) / limits.max_speed
   acceleration = largest(motions.map(motion => motion.acceleration)) / limits.max_acceleration
 
@@ -353,6 +360,16 @@ test "among uneven points, the arm just reaches a limit at the recommended speed
   // raises the bound on the slope, by a share that depends on the width of the piece.
   shortfall = 1.0 - 1e-9 - max(speed, acceleration.sqrt())
   expect -1e-14 <= shortfall <= 1e-14 + 3e-13 / least_gap
+}
+
+test "among uneven points, the arm just reaches a limit at the recommended speed" (seed: Int) {
+  least_gap = each(0.5, 1e-3, 1e-9)
+  uneven = reaching(scatter(seed, 200, least_gap), 100.0)
+  limits = Limits { ..roomy, max_speed: each(1e-3, 1e9), max_acceleration: 1e6 }
+  cam = taught(uneven, limits)
+  if recommended(cam) == 1e9 { return }
+
+  expect_limit_reached(cam, curve_of(uneven).knots.map(knot => knot.angle), limits, least_gap)
 }
 
 test "a peak that uses up the whole allowance isn't cut at every float" (seed: Int) {
@@ -380,14 +397,9 @@ test "a least gap may be from 0 to 180 degrees" {
   expect recommended(taught(points_at([(30.0, 50.0)]), limits)) == 1e9
 }
 
-fn refusal_of(taught_points: [Point], limits: Limits = labeler()) -> Refusal? {
-  _ = taught(taught_points, limits) catch refusal { return refusal }
-  none
-}
-
 // Returns none if the points get past the least gap, whether or not their curve then overshoots.
 fn too_close_in(taught_points: [Point], limits: Limits = labeler()) -> Neighbors? {
-  refusal = try refusal_of(taught_points, limits)
+  refusal = try refusal_of(() => taught(taught_points, limits))
   if refusal is :too_close(pair) { return pair }
   expect refusal is :overshoot(_)
   none
@@ -459,7 +471,8 @@ test "the last and first points of a revolution are neighbors" {
 test "angles that count as one aren't too close, and bad points and conflicts are reported first" {
   expect recommended(taught(wine_and([(360.0, 10.0)]), labeler())).to_fixed(1) == "150.0"
   expect taught(wine_and([(60.0 + 0.9e-9, 30.0)]), labeler()) succeeds
-  expect refusal_of(wine_and([(360.0, 11.0), (60.1, 30.0)])) == :conflicting_points(0.0)
+  expect refusal_of(() => taught(wine_and([(360.0, 11.0), (60.1, 30.0)])))
+    == :conflicting_points(0.0)
   expect taught(wine_and([(60.1, 30.0), (90.0, F64.nan())]), labeler()) fails :bad_point(7)
 }
 
@@ -505,9 +518,9 @@ test "a dense table is accepted if its step is the least gap" {
 test "a table that was kept in single precision needs a least gap a little under its step" {
   doubles = List.filled_by(180, i => Point { angle: 0.1 + 2.0 * F64(i), position: 50.0 })
   singles = doubles.map(point => Point { ..point, angle: F64(F32(point.angle)) })
-  expect refusal_of(doubles) is none
+  expect refusal_of(() => taught(doubles, labeler())) is none
   expect are_at(too_close_in(singles), singles[0].angle, singles[1].angle)
-  expect refusal_of(singles, labeler(1.999)) is none
+  expect refusal_of(() => taught(singles, labeler(1.999))) is none
 }
 
 test "a list that the least gap lets through gets the same answer as with none" (seed: Int) {
@@ -515,8 +528,8 @@ test "a list that the least gap lets through gets the same answer as with none" 
   spaced = reaching(scatter(seed, 10, least_gap), 100.0)
   limits = each(roomy, travel(-90.0, 90.0))
   with_gap = Limits { ..limits, least_gap }
-  expect refusal_of(spaced, with_gap) == refusal_of(spaced, limits)
-  if refusal_of(spaced, limits) is none {
+  expect refusal_of(() => taught(spaced, with_gap)) == refusal_of(() => taught(spaced, limits))
+  if refusal_of(() => taught(spaced, limits)) is none {
     expect taught(spaced, with_gap) == taught(spaced, limits)
   }
 }
@@ -595,17 +608,8 @@ test "a neighbor at a dwell's position is as if the dwell reached that far" {
 test "a point inside a dwell changes nothing at its position, and is a conflict at any other" {
   inside = [(180.0, 100.0), (151.0, 100.0), (570.0, 100.0), (0.0, 0.0)]
   expect dwelling([home, press], inside) == dwelling([home, press])
-  expect dwell_refusal([home, press], [(540.0, 99.0)]) == :conflicting_points(180.0)
-  expect dwell_refusal([home, press], [(30.0, 1.0)]) == :conflicting_points(30.0)
-}
-
-fn dwell_refusal(
-  dwells: [Dwell],
-  pairs: [(F64, F64)] = [],
-  limits: Limits = labeler(),
-) -> Refusal? {
-  _ = dwelling(dwells, pairs, limits) catch refusal { return refusal }
-  none
+  expect refusal_of(() => dwelling([home, press], [(540.0, 99.0)])) == :conflicting_points(180.0)
+  expect refusal_of(() => dwelling([home, press], [(30.0, 1.0)])) == :conflicting_points(30.0)
 }
 
 fn too_close(first_angle: F64, second_angle: F64) -> Refusal {
@@ -613,11 +617,11 @@ fn too_close(first_angle: F64, second_angle: F64) -> Refusal {
 }
 
 test "a dwell's ends are held to the least gap, from their neighbors and from each other" {
-  expect dwell_refusal([home, press], [(211.0, each(99.0, 100.0, 500.0))])
+  expect refusal_of(() => dwelling([home, press], [(211.0, each(99.0, 100.0, 500.0))]))
     == too_close(210.0, 211.0)
-  expect dwell_refusal([home, dwell(31.0, 100.0, 50.0)]) == too_close(30.0, 31.0)
-  expect dwell_refusal([dwell(359.5, 0.5, 0.0), press]) == too_close(359.5, 0.5)
-  expect dwell_refusal([dwell(10.0, 9.0, 0.0)]) == too_close(9.0, 10.0)
+  expect refusal_of(() => dwelling([home, dwell(31.0, 100.0, 50.0)])) == too_close(30.0, 31.0)
+  expect refusal_of(() => dwelling([dwell(359.5, 0.5, 0.0), press])) == too_close(359.5, 0.5)
+  expect refusal_of(() => dwelling([dwell(10.0, 9.0, 0.0)])) == too_close(9.0, 10.0)
 }
 
 fn overlapping(first_index: Size, second_index: Size) -> Refusal {
@@ -625,10 +629,11 @@ fn overlapping(first_index: Size, second_index: Size) -> Refusal {
 }
 
 test "a third dwell is refused if it overlaps another, even beside a conflict" {
-  expect dwell_refusal([home, press, dwell(20.0, 60.0, 0.0)]) == overlapping(0, 2)
-  expect dwell_refusal([home, press, dwell(210.0, 250.0, 100.0)]) == overlapping(1, 2)
-  expect dwell_refusal([home, press, dwell(160.0, 170.0, 100.0)]) == overlapping(1, 2)
-  expect dwell_refusal([home, press, dwell(20.0, 60.0, 0.0)], [(540.0, 99.0)]) == overlapping(0, 2)
+  expect refusal_of(() => dwelling([home, press, dwell(20.0, 60.0, 0.0)])) == overlapping(0, 2)
+  expect refusal_of(() => dwelling([home, press, dwell(210.0, 250.0, 100.0)])) == overlapping(1, 2)
+  expect refusal_of(() => dwelling([home, press, dwell(160.0, 170.0, 100.0)])) == overlapping(1, 2)
+  expect refusal_of(() => dwelling([home, press, dwell(20.0, 60.0, 0.0)], [(540.0, 99.0)]))
+    == overlapping(0, 2)
 }
 
 test "a bad dwell is refused, after bad limits and bad points" {
@@ -647,7 +652,7 @@ test "a dwell outside the travel is an overshoot inside that dwell, and changes 
   var cam = taught(wine, labeler())
   position = each(121.0, just_beyond(120.0), -5e-324)
   dwells = [home, dwell(150.0, 210.0, position)]
-  expect dwell_refusal(dwells) == :overshoot(Overshoot { angle: 150.0, position })
+  expect refusal_of(() => dwelling(dwells)) == :overshoot(Overshoot { angle: 150.0, position })
   expect cam.teach_with_dwells([], dwells, labeler()) fails :overshoot(_)
 
   motion = cam.follow(90.0, 100.0)
@@ -656,8 +661,9 @@ test "a dwell outside the travel is an overshoot inside that dwell, and changes 
 }
 
 test "of the points and dwells that are outside the travel, the furthest is named" {
-  expect dwell_refusal([home, dwell(150.0, 210.0, 121.0)], [(90.0, 122.0), (-90.0, -3.0)])
-    == :overshoot(Overshoot { angle: 270.0, position: -3.0 })
+  expect refusal_of(
+    () => dwelling([home, dwell(150.0, 210.0, 121.0)], [(90.0, 122.0), (-90.0, -3.0)])
+  ) == :overshoot(Overshoot { angle: 270.0, position: -3.0 })
 }
 
 test "dwells at one position hold the arm there all the way round" {
@@ -691,14 +697,9 @@ fn dialed(dial: Dial, limits: Limits) -> Cam {
   )
 }
 
-fn dial_refusal(dial: Dial, limits: Limits) -> Refusal? {
-  _ = dialed(dial, limits) catch refusal { return refusal }
-  none
-}
-
 test "dwells are refused just when the model says, and for its reason" (seed: Int) {
   (dial, least_marks) = (Dial.drawn(seed), each(0, 2))
-  refusal = dial_refusal(dial, labeler(angle_of(least_marks)))
+  refusal = refusal_of(() => dialed(dial, labeler(angle_of(least_marks))))
   if dial.dwells.find_where(d => d.start == d.end) is some(index) {
     expect refusal == :bad_dwell(index)
   } else if dial.has_overlap() {
@@ -763,11 +764,7 @@ test "among crowded dwells, the motion that's returned is the one that the posit
       (from, to, time) = (cam.follow(a, 1.0 / 6.0), cam.follow(b, 1.0 / 6.0), b - a)
       nearby = knots[max(i - 4, 0)..min(i + 4, knots.size)]
       top_speed = largest(nearby.map(angle => cam.follow(angle, 1.0 / 6.0).speed))
-      gain = time * (from.acceleration + to.acceleration) / 2.0
-      distance = time * (from.speed + to.speed) / 2.0
-        - time * time * (to.acceleration - from.acceleration) / 12.0
-      expect (to.speed - from.speed).is_near(gain, 1e-12 * top_speed)
-      expect (to.position - from.position).is_near(distance, 1e-12 * 100.0)
+      expect_one_cubic(from, to, time, 1e-12 * top_speed, 1e-12 * 100.0)
     }
   }
 }
@@ -778,11 +775,7 @@ test "with dwells, the arm just reaches a limit at the recommended speed" (seed:
   cam = with_some_dwells(scaled(scatter(seed, 40, least_gap), 100.0), seed, limits)
   if recommended(cam) == 1e9 { return }
 
-  motions = knot_angles(cam).map(angle => cam.follow(angle, recommended(cam)))
-  speed = largest(motions.map(motion => motion.speed)) / limits.max_speed
-  acceleration = largest(motions.map(motion => motion.acceleration)) / limits.max_acceleration
-  shortfall = 1.0 - 1e-9 - max(speed, acceleration.sqrt())
-  expect -1e-14 <= shortfall <= 1e-14 + 3e-13 / least_gap
+  expect_limit_reached(cam, knot_angles(cam), limits, least_gap)
 }
 
 test "dwells and points may be at the very ends of a travel of any length" (seed: Int) {

@@ -30,6 +30,11 @@ pub fn with_trim(take cam: Cam, trim: F64) -> Cam {
   cam
 }
 
+pub fn refusal_of(teach: fn() -> Cam fails Refusal) -> Refusal? {
+  _ = teach() catch refusal { return refusal }
+  none
+}
+
 pub fn overshoot_of(taught_points: [Point], limits: Limits) -> Overshoot? {
   _ = taught(taught_points, limits) catch Refusal.overshoot(overshoot) { return overshoot }
   none
