@@ -1,6 +1,7 @@
 // What the tests of a whole cam share.
 
-import ./bottles { labeler, points_at, roomy }
+import random
+import ./bottles { dwell, labeler, points_at, roomy }
 import ./scatter { scaled }
 import /cam { Cam, curve_in }
 import /src/curve { Curve }
@@ -23,6 +24,20 @@ pub fn dwelling(dwells: [Dwell], pairs: [(F64, F64)] = [], limits: Limits = labe
   var cam = Cam()
   _ = cam.teach_with_dwells(points_at(pairs), dwells, limits)
   cam
+}
+
+// Teaches rising points, apart from some pairs in a row, which become the ends of dwells.
+pub fn with_some_dwells(drawn: [Point], seed: Int, limits: Limits) -> Cam {
+  var rng = random.new(seed), dwells = List<Dwell>(), others = List<(F64, F64)>()
+  for pair in drawn.chunks(2) {
+    if pair is [from, to] and (dwells.is_empty() or rng.chance(0.4)) {
+      dwells.push(dwell(from.angle, to.angle, from.position))
+    } else {
+      others.extend(pair.map(point => (point.angle, point.position)))
+    }
+  }
+
+  dwelling(dwells, others, limits)
 }
 
 pub fn with_trim(take cam: Cam, trim: F64) -> Cam {
