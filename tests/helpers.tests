@@ -10,7 +10,7 @@ import /src/fitting { curve_through }
 import /src/limits { Limits }
 import /src/motion { Motion }
 import /src/points { Point, in_shaft_order }
-import /src/refusal { Overshoot, Refusal }
+import /src/refusal { Neighbors, Overshoot, Refusal }
 
 // Making a cam
 
@@ -71,6 +71,16 @@ pub fn knot_angles(cam: Cam) -> List<F64> { curve_in(cam).knots.map(knot => knot
 // Comparing its answers
 
 pub fn still_at(position: F64) -> Motion { Motion { position, speed: 0.0, acceleration: 0.0 } }
+
+pub fn too_close(first_angle: F64, second_angle: F64) -> Refusal {
+  :too_close(Neighbors { first_angle, second_angle })
+}
+
+pub fn are_at(pair: Neighbors?, first_angle: F64, second_angle: F64) -> Bool {
+  pair is some(named)
+    and named.first_angle.is_near(first_angle, 1e-9)
+    and named.second_angle.is_near(second_angle, 1e-9)
+}
 
 // Returns the next number that's further from zero.
 pub fn just_beyond(x: F64) -> F64 { x.nextafter(2.0 * x) }
