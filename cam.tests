@@ -1,3 +1,6 @@
+// Tests of the calls as a whole, and of the numbers that they refuse. tests/ has a file for each
+// other subject: motion, travel, speed, least_gap, dwelling and trim.
+
 import ./src/curve { Curve }
 import ./tests/bottles { bulge, dwell, labeler, points_at, roomy, stroke, travel, wine }
 import ./tests/helpers {
@@ -7,13 +10,15 @@ import ./tests/helpers {
 // Only this file can see inside a cam.
 pub fn curve_in(cam: Cam) -> Curve { (cam.profile else panic("it was taught")).curve }
 
-test "a cam that can't answer says why" {
-  expect Cam().follow(0.0, 0.0) fails :not_taught
+// Points that are as close together and as far apart as they can be, and some that are worse.
+const awkward_angles = [0.0, -0.0, 1e-300, 1.1e-9, 2.2e-9, 1e-4, 180.0, -1.1e-9, -1e-13, 1e300]
+const awkward_positions = [0.0, 5e-324, 1e-9, 1.0, -1.0, 1e9, -1e9]
 
-  bad = each(F64.nan(), F64.infinity(), -F64.infinity())
-  expect taught(stroke).follow(bad, 1.0) fails :bad_angle
-  expect taught(stroke).follow(1.0, bad) fails :bad_rpm
-  expect taught(stroke).follow(1.0, 2e9) fails :bad_rpm
+test "with no dwells, teach_with_dwells does the same as teach" {
+  var cam = Cam()
+  expect cam.teach_with_dwells(wine, [], labeler()) == recommended(taught(wine, labeler()))
+  expect cam == taught(wine, labeler())
+  expect dwelling([]) fails :no_points
 }
 
 test "a refused curve leaves the previous one in use, with its own travel and speed" {
@@ -55,9 +60,19 @@ test "a position, an end of the travel and a shaft speed may reach ±1e9, and no
   expect taught(stroke, travel(-1e9, just_beyond(1e9))) fails :bad_travel
 }
 
-// Points that are as close together and as far apart as they can be, and some that are worse.
-const awkward_angles = [0.0, -0.0, 1e-300, 1.1e-9, 2.2e-9, 1e-4, 180.0, -1.1e-9, -1e-13, 1e300]
-const awkward_positions = [0.0, 5e-324, 1e-9, 1.0, -1.0, 1e9, -1e9]
+test "a cam that can't answer says why" {
+  expect Cam().follow(0.0, 0.0) fails :not_taught
+
+  bad = each(F64.nan(), F64.infinity(), -F64.infinity())
+  expect taught(stroke).follow(bad, 1.0) fails :bad_angle
+  expect taught(stroke).follow(1.0, bad) fails :bad_rpm
+  expect taught(stroke).follow(1.0, 2e9) fails :bad_rpm
+}
+
+test "a missing curve is reported before a bad angle, and that before a bad shaft speed" {
+  expect Cam().follow(F64.nan(), F64.nan()) fails :not_taught
+  expect taught(wine, labeler()).follow(F64.nan(), F64.nan()) fails :bad_angle
+}
 
 test "awkward points are either refused or followed safely" (picks: List<(u8, u8)>, is_slow: Bool) {
   awkward = picks.first_items(6).map(((a, p)) => Point {
@@ -78,23 +93,6 @@ test "awkward points are either refused or followed safely" (picks: List<(u8, u8
     expect motion.speed.abs() <= rate and motion.acceleration.abs() <= rate
     expect cam.follow(angle, 1e9).acceleration.is_finite()
   }
-}
-
-test "the steepest curve that can be taught is refused, and doesn't overflow" {
-  zigzag = List.filled_by(each(2, 3, 4, 50), i => Point {
-    angle: F64(i) * 1.0001e-9,
-    position: if i % 2 == 0 { 1e9 } else { -1e9 },
-  })
-
-  overshoot = overshoot_of(zigzag, travel(-1e9, 1e9)) else panic("it's refused")
-  expect 0.0 <= overshoot.angle < 360.0 and 1e9 < overshoot.position.abs() < 1e34
-}
-
-test "with no dwells, the new way to teach is the old way" {
-  var cam = Cam()
-  expect cam.teach_with_dwells(wine, [], labeler()) == recommended(taught(wine, labeler()))
-  expect cam == taught(wine, labeler())
-  expect dwelling([]) fails :no_points
 }
 
 test "awkward dwells are either refused or followed safely" (
@@ -122,7 +120,12 @@ test "awkward dwells are either refused or followed safely" (
   }
 }
 
-test "a missing curve is reported before a bad angle, and that before a bad shaft speed" {
-  expect Cam().follow(F64.nan(), F64.nan()) fails :not_taught
-  expect taught(wine, labeler()).follow(F64.nan(), F64.nan()) fails :bad_angle
+test "the steepest curve that can be taught is refused, and doesn't overflow" {
+  zigzag = List.filled_by(each(2, 3, 4, 50), i => Point {
+    angle: F64(i) * 1.0001e-9,
+    position: if i % 2 == 0 { 1e9 } else { -1e9 },
+  })
+
+  overshoot = overshoot_of(zigzag, travel(-1e9, 1e9)) else panic("it's refused")
+  expect 0.0 <= overshoot.angle < 360.0 and 1e9 < overshoot.position.abs() < 1e34
 }

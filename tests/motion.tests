@@ -62,7 +62,7 @@ test "the arm is exactly at each taught point" (sketch: Sketch, rpm: i8) {
   }
 }
 
-test "an accepted curve is still the model's" (sketch: Sketch) {
+test "without dwells, the motion is the model's" (sketch: Sketch) {
   (cam, model) = (taught(points_of(sketch)), Model(points_of(sketch)))
   for step in 0..100 {
     angle = F64(step) * 3.6

@@ -70,7 +70,7 @@ test "of the points and dwells that are outside the travel, the furthest is name
   ) == :overshoot(Overshoot { angle: 270.0, position: -3.0 })
 }
 
-test "a taught point gets no allowance for rounding" {
+test "without a trim, a taught point gets no allowance for rounding" {
   expect overshoot_of(stroke, travel(0.0, 90.0 - 1e-12)) is not none
   expect overshoot_of(stroke, travel(1e-12, 90.0)) is not none
 }

@@ -45,6 +45,8 @@ fn teach_drawn(edit cam: Cam, drawn: [Point], has_dwell: Bool, limits: Limits) -
   none
 }
 
+// Setting a trim
+
 test "a trim is added to the arm's position, and leaves its speed alone" {
   (cam, direction) = (wine_with(2.5), each(1.0, -1.0))
   expect cam.trim() == 2.5 and recommended(cam).to_fixed(1) == "150.0"
@@ -155,6 +157,8 @@ test "after any run of trims and curves, a cam is like a new one that got only t
     }
   }
 }
+
+// The travel
 
 test "a trim that would leave the travel is refused with the angle, and changes nothing" {
   (trim, angle, position) =
@@ -276,6 +280,8 @@ test "a trim gets the same answer before a curve is taught as after it" (
     expect before == after
   }
 }
+
+// The allowance for rounding
 
 test "a trim may take the arm to the very end of the travel, but not past the allowance for rounding" {
   expect position_at(wine_with(15.0), 180.0) == 120.0 and position_at(wine_with(-10.0), 0.0) == 0.0
