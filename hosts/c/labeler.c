@@ -15,11 +15,6 @@ static const double motor_max_rpm_per_second = 60;
 // acceleration to spare, for starting and stopping.
 static const double speed_share = 0.98;
 
-static const cam_Limits arm = {
-  .min_position = 0, .max_position = 120, .max_speed = 900, .max_acceleration = 15000,
-  .least_gap = 2,
-};
-
 // Each point is a shaft angle in degrees, and the arm's position there in mm.
 static const cam_Point wine_bottle[] = {
   {0, 10}, {60, 30}, {120, 85}, {180, 105}, {240, 85}, {300, 30},
@@ -53,7 +48,7 @@ typedef struct {
 } Servo;
 
 typedef struct {
-  cam_Limits limits;
+  cam_Limits limits;  // Teaching, the servo and the shaft's ramp all go by these.
   cam_Cam cam;
   Motor motor;
   Servo servo;
@@ -68,17 +63,18 @@ static void turn_for_one_tick(Motor *motor, double wanted_rpm) {
 }
 
 // Like a real servo, this trips if it's sent somewhere that the arm can't reach in time.
-static void move_for_one_tick(Servo *servo, double position) {
-  double speed = (position - servo->position) / tick_seconds;
-  double acceleration = (speed - servo->speed) / tick_seconds;
-  if (position < arm.min_position || position > arm.max_position || fabs(speed) > arm.max_speed ||
-      fabs(acceleration) > arm.max_acceleration) {
+static void move_for_one_tick(Machine *machine, double position) {
+  const cam_Limits *limits = &machine->limits;
+  double speed = (position - machine->servo.position) / tick_seconds;
+  double acceleration = (speed - machine->servo.speed) / tick_seconds;
+  if (position < limits->min_position || position > limits->max_position ||
+      fabs(speed) > limits->max_speed || fabs(acceleration) > limits->max_acceleration) {
     fprintf(stderr, "The servo tripped at %.1f mm, %.0f mm/s and %.0f mm/s^2\n", position, speed,
             acceleration);
     exit(1);
   }
 
-  *servo = (Servo){position, speed};
+  machine->servo = (Servo){position, speed};
 }
 
 static cam_Motion follow(const Machine *machine) {
@@ -95,16 +91,16 @@ static cam_Motion follow(const Machine *machine) {
 static cam_Motion control(Machine *machine, double wanted_rpm) {
   turn_for_one_tick(&machine->motor, wanted_rpm);
   cam_Motion motion = follow(machine);
-  move_for_one_tick(&machine->servo, motion.position);
+  move_for_one_tick(machine, motion.position);
   return motion;
 }
 
 // Returns how fast the shaft may speed up or brake, in rpm a second, on any curve with this
 // recommended speed. The curve's bend takes up to speed_share² of the arm's acceleration. Each rpm
 // a second adds the arm's speed at 1 rpm, which is at most max_speed / recommended_rpm.
-static double safe_ramp(double recommended_rpm) {
-  double spare_acceleration = (1 - speed_share * speed_share) * arm.max_acceleration;
-  return spare_acceleration * recommended_rpm / arm.max_speed;
+static double safe_ramp(const cam_Limits *limits, double recommended_rpm) {
+  double spare_acceleration = (1 - speed_share * speed_share) * limits->max_acceleration;
+  return spare_acceleration * recommended_rpm / limits->max_speed;
 }
 
 // Brings the shaft up to speed, watches the arm for five seconds, and stops again.
@@ -113,7 +109,8 @@ static void run(Machine *machine, int direction) {
   if (!recommended.is_some) return;
 
   double rpm = direction * fmin(speed_share * recommended.value, motor_max_rpm);
-  machine->motor.rpm_per_second = fmin(safe_ramp(recommended.value), motor_max_rpm_per_second);
+  machine->motor.rpm_per_second =
+    fmin(safe_ramp(&machine->limits, recommended.value), motor_max_rpm_per_second);
   while (machine->motor.rpm != rpm) control(machine, rpm);
 
   double low = INFINITY, high = -INFINITY, speed = 0, acceleration = 0;
@@ -177,19 +174,21 @@ static void print_refusal(cam_Refusal refusal) {
 
 // Moves the arm from rest to rest, as 10t³ - 15t⁴ + 6t⁵. That has no jolt, a slope of under 2 and a
 // bend of under 6.
-static void glide(Servo *servo, double to) {
-  double from = servo->position, distance = fabs(to - from);
-  double seconds = fmax(2 * distance / arm.max_speed, sqrt(6 * distance / arm.max_acceleration));
+static void glide(Machine *machine, double to) {
+  const cam_Limits *limits = &machine->limits;
+  double from = machine->servo.position, distance = fabs(to - from);
+  double seconds =
+    fmax(2 * distance / limits->max_speed, sqrt(6 * distance / limits->max_acceleration));
   for (int tick = 0; tick * tick_seconds < seconds; tick++) {
     double t = tick * tick_seconds / seconds;
     double position = from + (to - from) * t * t * t * (10 - 15 * t + 6 * t * t);
 
     // Rounding can carry it just past where it's going, which may be the end of the travel.
-    move_for_one_tick(servo, from < to ? fmin(position, to) : fmax(position, to));
+    move_for_one_tick(machine, from < to ? fmin(position, to) : fmax(position, to));
   }
 
-  move_for_one_tick(servo, to);
-  move_for_one_tick(servo, to);  // It's at rest once it has stayed there for a tick.
+  move_for_one_tick(machine, to);
+  move_for_one_tick(machine, to);  // It's at rest once it has stayed there for a tick.
 }
 
 // A new curve takes over at once, and puts the arm somewhere else. So teach only while the shaft is
@@ -197,7 +196,7 @@ static void glide(Servo *servo, double to) {
 static void finish_teaching(Machine *machine, const char *bottle, cam_F64OrRefusal answer) {
   if (answer.kind == cam_F64OrRefusal_ok) {
     printf("%s: accepted, up to %.1f rpm\n", bottle, shown_rpm(answer.ok));
-    glide(&machine->servo, follow(machine).position);
+    glide(machine, follow(machine).position);
   } else {
     printf("%s: refused, ", bottle);
     print_refusal(answer.failed);
@@ -222,7 +221,7 @@ static void set_trim(Machine *machine, double trim) {
   if (answer.kind == cam_NothingOrTrimRefusal_ok) {
     puts("accepted");
     bool has_curve = cam_Cam_max_rpm(&machine->cam).is_some;
-    if (has_curve) glide(&machine->servo, follow(machine).position);
+    if (has_curve) glide(machine, follow(machine).position);
   } else if (answer.failed.kind == cam_TrimRefusal_overshoot) {
     printf("refused, ");
     print_overshoot(answer.failed.overshoot);
@@ -231,9 +230,19 @@ static void set_trim(Machine *machine, double trim) {
   }
 }
 
+static void set_up(Machine *machine) {
+  *machine = (Machine){
+    .limits = {
+      .min_position = 0, .max_position = 120, .max_speed = 900, .max_acceleration = 15000,
+      .least_gap = 2,
+    },
+  };
+  cam_Cam_new(&machine->cam);
+}
+
 int main(void) {
-  Machine machine = {.limits = arm};
-  cam_Cam_new(&machine.cam);
+  Machine machine;
+  set_up(&machine);
 
   teach(&machine, "Wine bottle", wine_bottle, COUNT(wine_bottle));
   run(&machine, 1);

@@ -5,8 +5,8 @@
 #undef main
 
 int main(void) {
-  Machine machine = {.limits = arm};
-  cam_Cam_new(&machine.cam);
+  Machine machine;
+  set_up(&machine);
 
   const cam_Point unreadable[] = {{0, 10}, {90, NAN}}, conflicting[] = {{90, 10}, {450, 11}};
   teach(&machine, "No points", NULL, 0);
