@@ -10,6 +10,7 @@ static const cam_Limits arm = {
   .min_position = 0, .max_position = 90, .max_speed = 270, .max_acceleration = 20000,
 };
 static const cam_Point stroke[] = {{.angle = 0, .position = 0}, {.angle = 180, .position = 90}};
+static const int million = 1000000;
 
 static bool is_near(double a, double b) { return fabs(a - b) < 1e-6; }
 
@@ -73,8 +74,9 @@ static void test_refusals(cam_Cam *cam) {
   cam_Refusal refusal = refusal_of(cam, unreadable, 2);
   EXPECT(refusal.kind == cam_Refusal_bad_point && refusal.bad_point == 1);
 
-  cam_Point dwell[] = {stroke[0], {.angle = 120, .position = 90}, {.angle = 240, .position = 90}};
-  refusal = refusal_of(cam, dwell, 3);
+  // The curve bulges out of the travel between the last two.
+  cam_Point bulge[] = {stroke[0], {.angle = 120, .position = 90}, {.angle = 240, .position = 90}};
+  refusal = refusal_of(cam, bulge, 3);
   EXPECT(refusal.kind == cam_Refusal_overshoot);
   EXPECT(is_near(refusal.overshoot.angle, 180) && is_near(refusal.overshoot.position, 112.5));
 
@@ -152,28 +154,27 @@ static void test_the_trim(cam_Cam *cam) {
 }
 
 static void test_a_million_points(cam_Cam *cam) {
-  enum { COUNT = 1000000 };
-  cam_Point *points = malloc(COUNT * sizeof *points);
+  cam_Point *points = malloc(million * sizeof *points);
   EXPECT(points);
-  for (int i = 0; i < COUNT; i++) {
-    double angle = -360.0 * i / COUNT;
+  for (int i = 0; i < million; i++) {
+    double angle = -360.0 * i / million;
     points[i] = (cam_Point){.angle = angle, .position = 45 + 40 * sin(angle * M_PI / 180)};
   }
 
   // The wave's top speed is 40 mm for each radian.
-  EXPECT(is_near(teach(cam, points, COUNT), arm.max_speed / 40 * 60 / (2 * M_PI)));
-  for (int i = 0; i < COUNT; i++) EXPECT(follow(cam, points[i].angle, 1).position == points[i].position);
+  EXPECT(is_near(teach(cam, points, million), arm.max_speed / 40 * 60 / (2 * M_PI)));
+  for (int i = 0; i < million; i++) EXPECT(follow(cam, points[i].angle, 1).position == points[i].position);
 
   EXPECT(is_near(refusal_of_trim(cam, 5.5).overshoot.position, 90.5) && set_trim(cam, 5));
-  for (int i = 0; i < COUNT; i++) EXPECT(follow(cam, points[i].angle, 1).position == points[i].position + 5);
+  for (int i = 0; i < million; i++) EXPECT(follow(cam, points[i].angle, 1).position == points[i].position + 5);
   EXPECT(set_trim(cam, 5 + 1e-10) && follow(cam, 90, 1).position == 90);
 
   // Only the last gap of the revolution is short, once the point before 0 has moved toward it.
   cam_Limits limits = arm;
-  limits.least_gap = 360.0 / COUNT;
-  EXPECT(cam_Cam_teach(cam, (cam_PointSlice){points, COUNT}, &limits).kind == cam_F64OrRefusal_ok);
+  limits.least_gap = 360.0 / million;
+  EXPECT(cam_Cam_teach(cam, (cam_PointSlice){points, million}, &limits).kind == cam_F64OrRefusal_ok);
   points[1].angle /= 2;
-  cam_F64OrRefusal answer = cam_Cam_teach(cam, (cam_PointSlice){points, COUNT}, &limits);
+  cam_F64OrRefusal answer = cam_Cam_teach(cam, (cam_PointSlice){points, million}, &limits);
   EXPECT(answer.kind == cam_F64OrRefusal_failed && answer.failed.kind == cam_Refusal_too_close);
   EXPECT(answer.failed.too_close.first_angle == 360 + points[1].angle);
   free(points);
@@ -208,20 +209,19 @@ static void test_dwells(cam_Cam *cam) {
 
 // They're taught backward. Every other point is in a dwell, and the rest are between two.
 static void test_a_million_dwells(cam_Cam *cam) {
-  enum { COUNT = 1000000 };
-  cam_Dwell *dwells = malloc(COUNT * sizeof *dwells);
-  cam_Point *points = malloc(COUNT * sizeof *points);
+  cam_Dwell *dwells = malloc(million * sizeof *dwells);
+  cam_Point *points = malloc(million * sizeof *points);
   EXPECT(dwells && points);
-  double step = 360.0 / COUNT;
-  for (int i = 0; i < COUNT; i++) {
+  double step = 360.0 / million;
+  for (int i = 0; i < million; i++) {
     dwells[i] = (cam_Dwell){-step * i, -step * (i - 0.5), i % 2 ? 90 : 0};
     points[i] = i % 2 ? (cam_Point){-step * (i - 0.25), 90} : (cam_Point){-step * (i - 0.75), 40};
   }
 
   cam_F64OrRefusal answer =
-    cam_Cam_teach_with_dwells(cam, (cam_PointSlice){points, COUNT}, (cam_DwellSlice){dwells, COUNT}, &arm);
+    cam_Cam_teach_with_dwells(cam, (cam_PointSlice){points, million}, (cam_DwellSlice){dwells, million}, &arm);
   EXPECT(answer.kind == cam_F64OrRefusal_ok);
-  for (int i = 0; i < COUNT; i++) {
+  for (int i = 0; i < million; i++) {
     EXPECT(is_still_at(follow(cam, dwells[i].start_angle, 1), dwells[i].position));
     EXPECT(is_still_at(follow(cam, dwells[i].end_angle, 1), dwells[i].position));
     EXPECT(follow(cam, points[i].angle, 1).position == points[i].position);
