@@ -26,6 +26,8 @@ pub inline fn curve_through(places: [CheckedPoint], shape: Shape, limits: Checke
   claim every place in places { result.has_knot_at(place.angle, place.position) }
   claim every i in 0..result.knots.size { is_clear_cut(result.piece(i), limits) }
   claim if shape is :monotone { rests_among(result, places) }
+  claim never panics
+  claim terminates
 
   fitted = match shape {
     :spline => spline.fit(places)

@@ -245,6 +245,13 @@ fn furthest_knot(curve: Curve, limits: CheckedLimits, trim: Millimeters) -> Over
 
   proof knots_rise(curve.knots)
   prove worst.angle <= curve.knots[curve.knots.size - 1].angle < 720.0
+
+  // The prover can find this step by itself, but takes a minute.
+  prove every knot in curve.knots {
+    position = knot.pose.position + trim
+    is_exactly_inside(position, limits) or distance_outside(position, limits) > 0.0
+  }
+
   prove if has_knot_outside { distance_outside(worst.pose.position + trim, limits) > 0.0 }
   prove if has_knot_outside { not is_exactly_inside(worst.pose.position + trim, limits) }
   prove worst.pose.position.abs() <= 1e36
