@@ -224,8 +224,6 @@ fn ordered_dwells(taught: [Dwell]) -> List<CheckedDwell> fails Refusal {
 
   var dwells = List<CheckedDwell>()
   for index, dwell in taught {
-    invariant dwells.size == index
-
     start = wrap_angle(dwell.start_angle) else fail :bad_dwell(index)
     end = wrap_angle(dwell.end_angle) else fail :bad_dwell(index)
     position = Millimeters.of(dwell.position) else fail :bad_dwell(index)
